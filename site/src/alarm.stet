@@ -1,0 +1,100 @@
+// How a warning crosses the flock. Time passes here in instants, each of which is as long as a bird
+// takes to react. Other modules can only change an Alarm by `advance`, so its claims cover every
+// roll that is ever made.
+import gpu
+
+pub const watched_count = 7
+
+// A bird waits this many instants from the start of one roll before it can make another. That keeps
+// a ripple from washing back over the birds that it came from.
+pub const rest_instants = 150
+
+// Each copy of a roll is one weaker than the roll that it copies, so a warning fades as it goes.
+pub const full_strength = 480
+
+pub type Age = u32 where it <= rest_instants
+pub type Strength = u32 where it <= full_strength
+
+// A bird's latest roll. `age` is 0 in the instant when it begins, and stops once the bird is
+// rested.
+pub data Roll { age: Age, strength: Strength }
+
+pub const calm = Roll { age: rest_instants, strength: 0 }
+
+// What one bird is attending to. A neighbor's number that belongs to no bird is an empty place.
+pub data Attention { neighbors: [u32; watched_count], sees_falcon: Bool }
+
+// `spare` is where the next instant is worked out, so that every bird sees the same past.
+pub type Alarm { pub readonly rolls: gpu.Buffer<Roll>, spare: gpu.Buffer<Roll> }
+  where rolls.size == spare.size
+
+pub fn Alarm.new(bird_count: Size) -> Alarm {
+  claim result.rolls.size == bird_count
+  claim every roll in result.rolls.items() { roll == calm }
+
+  Alarm { rolls: gpu.Buffer.filled(bird_count, calm), spare: gpu.Buffer.filled(bird_count, calm) }
+}
+
+// Whether this bird began a roll in the latest instant, and made it harder than `strength`.
+spec fn just_rolled_harder(rolls: [Roll], bird: Int, strength: Int) -> Bool {
+  0 <= bird < rolls.size and rolls[bird].age == 0 and rolls[bird].strength > strength
+}
+
+// Moves the whole flock on by one instant.
+pub fn Alarm.advance(edit self, attention: gpu.Buffer<Attention>) {
+  require attention.size == @rolls.size
+  spec before = old @rolls.items()
+  spec seen = attention.items()
+
+  claim @rolls.size == before.size
+
+  // A bird rolls only if it sees the falcon, or a neighbor that it watches rolled an instant
+  // earlier.
+  claim every bird in 0..before.size {
+    if @rolls.items()[bird].age == 0 and not seen[bird].sees_falcon {
+      any other in seen[bird].neighbors {
+        just_rolled_harder(before, other, @rolls.items()[bird].strength)
+          and @rolls.items()[other].age == 1
+      }
+    }
+  }
+
+  // A rested bird never misses the falcon, or a warning that has any strength left to pass on.
+  claim every bird in 0..before.size {
+    if before[bird].age == rest_instants and @rolls.items()[bird].age != 0 {
+      not seen[bird].sees_falcon
+        and every other in seen[bird].neighbors { not just_rolled_harder(before, other, 1) }
+    }
+  }
+
+  // A bird that has rolled is left to finish, and gets its rest on time.
+  claim every bird in 0..before.size {
+    if before[bird].age < rest_instants { @rolls.items()[bird].age == before[bird].age + 1 }
+  }
+
+  @spare.each((bird, edit roll) => {
+    roll = next_roll(@rolls.items()[bird], attention.items()[bird], @rolls.items())
+  })
+
+  swap(edit @rolls, edit @spare)
+}
+
+fn next_roll(own: Roll, attention: Attention, rolls: [Roll]) -> Roll {
+  if own.age < rest_instants { return Roll { ..own, age: own.age + 1 } }
+  if attention.sees_falcon { return Roll { age: 0, strength: full_strength } }
+
+  warning = strongest_warning(attention.neighbors, rolls)
+  if warning > 1 { Roll { age: 0, strength: warning - 1 } } else { calm }
+}
+
+// The strength of the hardest roll that these birds have just begun, or 0 if there's none.
+fn strongest_warning(neighbors: [u32; watched_count], rolls: [Roll]) -> Strength {
+  var strongest: Strength = 0
+  for other in neighbors {
+    if rolls.get(other) is some(roll) and roll.age == 0 {
+      strongest = max(strongest, roll.strength)
+    }
+  }
+
+  strongest
+}
