@@ -1,0 +1,38 @@
+import test_tabs { BrowserTab, TestColor, css, open_blank_tab, open_tab, wait }
+
+with test_tabs
+
+// The window shows 160 by 100 of the world's units, from (-80, -75).
+const pixels_per_unit = 4.0
+
+fn open_marsh() -> BrowserTab {
+  tab = open_blank_tab()
+  tab.add_gpu()
+  tab.resize(640, 400)
+  tab.visit("/")
+  wait(100ms)
+  tab
+}
+
+// The color at a place in the world.
+fn color_at(tab: BrowserTab, x: F64, y: F64) -> TestColor {
+  tab.color_at(css("canvas"), (x + 80.0) * pixels_per_unit, (y + 75.0) * pixels_per_unit)
+}
+
+fn brightness(tab: BrowserTab, x: F64, y: F64) -> Int {
+  color = color_at(tab, x, y)
+  (color.r + color.g + color.b) / 3
+}
+
+test "a browser with no GPU is told what it needs" {
+  expect open_tab("/").is_visible("This page needs a browser that has WebGPU.")
+}
+
+test "the sun hangs in an evening sky, over a far shore and water that mirrors it" {
+  tab = open_marsh()
+  (high, low) = (color_at(tab, 70.0, -70.0), color_at(tab, -70.0, -7.0))
+  expect high.b > high.r + 30 and low.r > low.b + 60
+  expect brightness(tab, -42.0, -13.0) > 235
+  expect brightness(tab, -42.0, 5.0) > brightness(tab, -10.0, 5.0) + 30
+  expect brightness(tab, 47.0, -4.0) < brightness(tab, 54.0, -7.0) - 60
+}
