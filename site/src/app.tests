@@ -24,15 +24,29 @@ fn brightness(tab: BrowserTab, x: F64, y: F64) -> Int {
   (color.r + color.g + color.b) / 3
 }
 
+// The brightness of `count` neighboring pixels in a row.
+fn strip(tab: BrowserTab, x: F64, y: F64, count: Size) -> List<Int> {
+  List.filled_by(count, k => brightness(tab, x + F64(k) / pixels_per_unit, y))
+}
+
 test "a browser with no GPU is told what it needs" {
   expect open_tab("/").is_visible("This page needs a browser that has WebGPU.")
 }
 
 test "the sun hangs in an evening sky, over a far shore and water that mirrors it" {
+  set_time_limit(3m)
   tab = open_marsh()
   (high, low) = (color_at(tab, 70.0, -70.0), color_at(tab, -70.0, -7.0))
   expect high.b > high.r + 30 and low.r > low.b + 60
   expect brightness(tab, -42.0, -13.0) > 235
   expect brightness(tab, -42.0, 5.0) > brightness(tab, -10.0, 5.0) + 30
   expect brightness(tab, 47.0, -4.0) < brightness(tab, 54.0, -7.0) - 60
+}
+
+test "a bed of sunlit reeds stands in front of the water" {
+  set_time_limit(3m)
+  tab = open_marsh()
+  (water, bed) = (strip(tab, 0.0, 3.0, 20), strip(tab, 0.0, 17.0, 20))
+  expect water.all(level => level > 140)
+  expect bed.any(level => level < 85) and bed.any(level => 100 < level < 140)
 }

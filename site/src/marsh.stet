@@ -1,5 +1,6 @@
 // The far shore and the open water in front of it. The horizon is at y = 0.
 import shading { Rgb, Vec2, abs, direction, exp, noise, rgb, smoothstep, vec2 }
+import ./reeds
 import ./sky { Sky }
 
 // The water is seen at a low angle, so this much sky is mirrored in each unit of it.
@@ -16,7 +17,8 @@ pub fn backdrop(sky: Sky, at: Vec2, blur: F32) -> Rgb {
   overhead = mirrored * vec2(1, foreshortening)
   reflection =
     sky.color_at(overhead).mix(shore_color(sky, mirrored), shore_cover(mirrored, 0.3) * 0.85)
-  reflection * rgb(0.7, 0.68, 0.72) * (1 + ripple * 0.16) + glitter(sky, at, ripple)
+  water = reflection * rgb(0.74, 0.72, 0.78) * (1 + ripple * 0.2) + glitter(sky, at, ripple)
+  water * (1 - reeds.shadow(at))
 }
 
 // From -1 to 1. Ripples look finer the farther away they are.

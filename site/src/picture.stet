@@ -14,5 +14,11 @@ pub fn draw(canvas: HTMLCanvasElement, evening: World) {
   frame.render_to_screen(black, (edit pass) => {
     pass.camera = view
     pass.fill(pixel => marsh.backdrop(sky, pixel.position_2d(), blur))
+    pass.draw_quads(
+      evening.stems,
+      :alpha,
+      reed => reed.quad(sky.time),
+      (pixel, reed) => reed.color_at(pixel, sky, blur),
+    )
   })
 }

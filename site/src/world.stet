@@ -1,13 +1,21 @@
 // One evening over the marsh.
+import gpu
+import ./reeds { Reed }
 import ./sky { Sky }
 
 pub const step_seconds = 1.0 / 30.0
 const evening_seconds = 180.0
 
 // `dusk` runs from 0 when the evening begins to 1 at nightfall.
-pub type World { pub readonly time: F64 = 0.0, pub readonly dusk: F32 = 0 }
+pub type World {
+  pub readonly time: F64 = 0.0,
+  pub readonly dusk: F32 = 0,
+  pub readonly stems: gpu.Buffer<Reed>,
+}
 
-pub fn World.new() -> World { World {} }
+pub fn World.new() -> World {
+  World { stems: gpu.Buffer.of(reeds.bed() + reeds.foreground()) }
+}
 
 pub fn World.sky(self) -> Sky { Sky(F32(@time), @dusk) }
 
