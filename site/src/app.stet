@@ -2,11 +2,18 @@
 import browser
 import gpu
 import graphics
+import router
 import ./picture
+import ./flock { BirdCount, full_size }
 import ./world { World, step_seconds }
 
 var screen: HTMLCanvasElement? = none
 var has_gpu: Bool? = none
+
+// A slow device can ask for fewer birds, by an address such as /?birds=20000.
+fn flock_size() -> BirdCount {
+  BirdCount.of(router.query("birds")?.to_int() else 0) else full_size
+}
 
 // A browser may take its GPU away, as after a long sleep, and then have none for a while.
 task find_gpu {
@@ -24,7 +31,7 @@ task find_gpu {
 task play {
   run while @has_gpu == true and @screen is some(canvas)
 
-  var evening = World()
+  var evening = World(flock_size())
   var last_frame = await Window.next_frame(), unspent = 0.0
   loop {
     now = await Window.next_frame()
@@ -38,7 +45,7 @@ task play {
     }
 
     graphics.resize_to_display(canvas)
-    picture.draw(canvas, evening)
+    picture.draw(canvas, evening, F32(step_seconds - unspent))
   }
 }
 

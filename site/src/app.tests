@@ -5,11 +5,12 @@ with test_tabs
 // The window shows 160 by 100 of the world's units, from (-80, -75).
 const pixels_per_unit = 4.0
 
-fn open_marsh() -> BrowserTab {
+// A test's GPU is slow, so most tests ask for a small flock.
+fn open_marsh(address: Str = "/?birds=4000") -> BrowserTab {
   tab = open_blank_tab()
   tab.add_gpu()
   tab.resize(640, 400)
-  tab.visit("/")
+  tab.visit(address)
   wait(100ms)
   tab
 }
@@ -28,6 +29,9 @@ fn brightness(tab: BrowserTab, x: F64, y: F64) -> Int {
 fn strip(tab: BrowserTab, x: F64, y: F64, count: Size) -> List<Int> {
   List.filled_by(count, k => brightness(tab, x + F64(k) / pixels_per_unit, y))
 }
+
+// The flock is grainy, so this averages over a few pixels.
+fn shade(tab: BrowserTab, x: F64, y: F64) -> Int { strip(tab, x - 1.0, y, 8).sum() / 8 }
 
 test "a browser with no GPU is told what it needs" {
   expect open_tab("/").is_visible("This page needs a browser that has WebGPU.")
@@ -49,4 +53,11 @@ test "a bed of sunlit reeds stands in front of the water" {
   (water, bed) = (strip(tab, 0.0, 3.0, 20), strip(tab, 0.0, 17.0, 20))
   expect water.all(level => level > 140)
   expect bed.any(level => level < 85) and bed.any(level => 100 < level < 140)
+}
+
+test "a cloud of starlings darkens the middle of the sky" {
+  set_time_limit(3m)
+  tab = open_marsh(address: "/")
+  expect 60 < shade(tab, 5.0, -31.0) < 160
+  expect shade(tab, 5.0, -8.0) > 170 and shade(tab, 70.0, -31.0) > 170
 }

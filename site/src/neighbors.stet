@@ -18,7 +18,7 @@ type Index { cells: Cells, starts: gpu.Buffer<u32>, entries: gpu.Buffer<Entry> }
 
 // `places` has none for a bird that isn't flying, which neither has neighbors nor is one.
 pub fn find(places: gpu.Buffer<Vec2?>) -> gpu.Buffer<Nearest> {
-  cells = Cells { rows: u32(F32(places.size).sqrt().to_int_clamped(1, 1024)) }
+  cells = Cells { rows: u32(F32(places.size * 2).sqrt().to_int_clamped(1, 1024)) }
   measured =
     gpu.Buffer.filled_by(places.size, bird => places.items()[bird].map(at => cells.measure(at)))
   (starts, slots) = assign_slots(measured, cells)
@@ -131,9 +131,8 @@ fn Search.consider(edit self, other: Entry) {
   var bird = other.bird, square = (other.at - @searcher.at).length_squared()
   if square > @squares[watched_count - 1] { return }
   for k in 0..watched_count {
-    if square < @squares[k] or (square == @squares[k] and bird < @birds[k]) {
-      swap(edit bird, edit @birds[k])
-      swap(edit square, edit @squares[k])
-    }
+    is_nearer = if square == @squares[k] { bird < @birds[k] } else { square < @squares[k] }
+    (@birds[k], bird) = if is_nearer { (bird, @birds[k]) } else { (@birds[k], bird) }
+    (@squares[k], square) = (min(square, @squares[k]), max(square, @squares[k]))
   }
 }

@@ -1,12 +1,15 @@
 // Draws the world, from far to near.
 import browser
-import graphics { Frame }
+import gpu
+import graphics { Frame, RenderPass }
 import shading { black }
 import ./camera
 import ./marsh
+import ./silhouette { Silhouette }
 import ./world { World }
 
-pub fn draw(canvas: HTMLCanvasElement, evening: World) {
+// Frames fall between steps, so this shows the world as it was `lag` seconds before its latest one.
+pub fn draw(canvas: HTMLCanvasElement, evening: World, lag: F32) {
   frame = Frame(canvas)
   view = camera.wide_view(F32(frame.width) / F32(frame.height))
   blur = view.size.y / F32(frame.height)
@@ -20,5 +23,17 @@ pub fn draw(canvas: HTMLCanvasElement, evening: World) {
       reed => reed.quad(sky.time),
       (pixel, reed) => reed.color_at(pixel, sky, blur),
     )
+    draw_starlings(edit pass, evening, lag, blur)
   })
+}
+
+fn draw_starlings(edit pass: RenderPass, evening: World, lag: F32, blur: F32) {
+  birds = evening.starlings.birds
+  size = 0.225 * evening.starlings.sparseness().pow(0.8)
+  shapes = gpu.Buffer.filled_by(birds.size, number => {
+    one = birds.items()[number]
+    Silhouette { at: one.at - one.velocity * lag, size }
+  })
+
+  silhouette.draw_all(edit pass, shapes, blur)
 }

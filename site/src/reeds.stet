@@ -25,7 +25,7 @@ pub fn far_edge(x: F32) -> F32 {
 }
 
 // How much of the light the reeds keep from the water under them.
-pub fn shadow(at: Vec2) -> F32 { smoothstep(0, 3, at.y - far_edge(at.x)) * 0.9 }
+pub fn shadow(at: Vec2) -> F32 { smoothstep(0.5, 4, at.y - far_edge(at.x)) * 0.84 }
 
 pub fn bed() -> List<Reed> {
   List.filled_by(count, k => {
@@ -37,7 +37,9 @@ pub fn bed() -> List<Reed> {
       root: vec2(x, far_edge(x) + row * row_spacing + 2.2 + row * 0.12),
       height,
       lean: random(4 * k + 3) * 0.2 - 0.07,
-      shade: saturate(0.5 + row * 0.017 - vigor * 0.4 + random(-k) * 0.2),
+      shade: saturate(
+        0.42 + smoothstep(4, 0, row) * 0.4 + row * 0.015 - vigor * 0.4 + random(-k) * 0.2
+      ),
     }
   })
 }
@@ -90,7 +92,7 @@ pub fn Reed.color_at(self, pixel: Fragment, sky: Sky, blur: F32) -> Rgba? {
   plume = @plume_cover(aside, up, edge)
   cover = max(max(stem, plume), @leaf_cover(aside, up, edge))
   if cover <= 0 { return none }
-  @lit(sky, up.powi(3) * 0.6 + plume * 0.55).with_alpha(cover)
+  @lit(sky, up * up * 0.7 + plume * 0.45).with_alpha(cover)
 }
 
 fn Reed.plume_cover(self, aside: F32, up: F32, edge: F32) -> F32 {

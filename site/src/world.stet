@@ -1,5 +1,7 @@
 // One evening over the marsh.
 import gpu
+import ./flock { BirdCount, Flock }
+import ./wheeling { Wheel }
 import ./reeds { Reed }
 import ./sky { Sky }
 
@@ -11,10 +13,14 @@ pub type World {
   pub readonly time: F64 = 0.0,
   pub readonly dusk: F32 = 0,
   pub readonly stems: gpu.Buffer<Reed>,
+  pub readonly starlings: Flock,
 }
 
-pub fn World.new() -> World {
-  World { stems: gpu.Buffer.of(reeds.bed() + reeds.foreground()) }
+pub fn World.new(bird_count: BirdCount) -> World {
+  World {
+    stems: gpu.Buffer.of(reeds.bed() + reeds.foreground()),
+    starlings: Flock(bird_count, Wheel { time: 0 }),
+  }
 }
 
 pub fn World.sky(self) -> Sky { Sky(F32(@time), @dusk) }
@@ -22,4 +28,5 @@ pub fn World.sky(self) -> Sky { Sky(F32(@time), @dusk) }
 pub fn World.step(edit self) {
   @time += step_seconds
   @dusk = min(@dusk + F32(step_seconds / evening_seconds), 1)
+  @starlings.step(Wheel { time: F32(@time) }, step_seconds)
 }

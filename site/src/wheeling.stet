@@ -1,0 +1,46 @@
+// The broad sweep of the flock's flight: a loop over the reeds, and slow gusts that stretch and
+// fold the cloud as it goes. This is the same for every bird at a given place.
+import shading { Vec2, direction, sin, smoothstep, vec2 }
+
+// `time` is in seconds.
+pub data Wheel { time: F32 }
+
+pub fn Wheel.center(self) -> Vec2 { @route(@time) }
+
+fn Wheel.route(self, time: F32) -> Vec2 {
+  across = 25 * sin(time * 0.27) + 6 * sin(time * 0.61 + 1)
+  down = 9 * sin(time * 0.47 + 2.2) + 3 * sin(time * 0.19)
+  vec2(0, -38) + vec2(across, down)
+}
+
+// The velocity that a bird here would settle to, if it were alone.
+pub fn Wheel.velocity_at(self, at: Vec2) -> Vec2 {
+  offset = at - @center()
+
+  // One side of the cloud takes each turn before the other does.
+  local_time = @time + offset.dot(direction(@time * 0.13)) * 0.04
+  onward = @route(local_time + 0.5) - @route(local_time - 0.5)
+
+  stray = offset * vec2(0.6, 1.1)
+  homeward = -(stray * vec2(0.6, 1.1)).normalize_or_zero()
+    * (10 * smoothstep(5, 42, stray.length()) + 12 * smoothstep(36, 60, stray.length()))
+  clearance = vec2(0, 12 * smoothstep(-58, -76, at.y) - 16 * smoothstep(-20, -3, at.y))
+  onward + homeward + clearance + @gusts(offset)
+}
+
+// Each gust is a bent wave that turns slowly. It shears the cloud along its crests, and squeezes it
+// across them.
+fn Wheel.gusts(self, offset: Vec2) -> Vec2 {
+  var sum = Vec2.zero()
+  for gust in 0..4 {
+    k = F32(gust)
+    across = direction(k * 2.4 + @time * (if gust % 2 == 0 { -0.05 } else { 0.07 }))
+    along = across.perpendicular()
+    phase =
+      offset.dot(across) * (0.06 + 0.035 * k) + sin(offset.dot(along) * 0.06 + @time * 0.2 + k)
+    sum += along * (sin(phase - @time * (0.35 + 0.15 * k) + k) * (5.2 - 0.8 * k))
+    sum += across * (sin(phase - @time * (0.7 + 0.25 * k) + 2 * k) * 2.8)
+  }
+
+  sum
+}
