@@ -3,12 +3,16 @@ import browser
 import gpu
 import graphics
 import router
+import shading { vec2 }
 import ./picture
+import ./camera
+import ./controls { Controls }
 import ./flock { BirdCount, full_size }
 import ./world { World, step_seconds }
 
 var screen: HTMLCanvasElement? = none
 var has_gpu: Bool? = none
+var input = Controls()
 
 // A slow device can ask for fewer birds, by an address such as /?birds=20000.
 fn flock_size() -> BirdCount {
@@ -39,8 +43,9 @@ task play {
     // Steps are all the same length. A hidden tab gets no frames, so the gap is limited.
     unspent += min((now - last_frame) / 1000.0, 3.0 * step_seconds)
     last_frame = now
+    view = camera.wide_view(F32(canvas.width) / F32(max(canvas.height, 1)))
     while unspent >= step_seconds {
-      evening.step()
+      evening.step(@input.next_aim(view, evening.hunter, step_seconds))
       unspent -= step_seconds
     }
 
@@ -49,9 +54,32 @@ task play {
   }
 }
 
+// A key that's let go in another window is never reported.
+task release_keys {
+  loop {
+    await Window.wait_for(["blur"])
+    @input = Controls()
+  }
+}
+
+fn follow(event: PointerEvent) {
+  @input.point(vec2(F32(event.x / max(event.width, 1.0)), F32(event.y / max(event.height, 1.0))))
+}
+
 view Page() {
-  <main class="dark">
-    <canvas role="img" aria-label="A marsh at sunset" on.mount={@screen = element}></canvas>
+  <main class="dark" on.keydown={@input.key_down(event.key)} on.keyup={@input.key_up(event.key)}>
+    <canvas
+      role="img"
+      aria-label="A falcon and a cloud of starlings over a reed bed at sunset"
+      on.mount={@screen = element}
+      on.pointermove={follow(event)}
+      on.pointerdown={
+        follow(event)
+        @input.press()
+      }
+      on.pointerup={@input.release()}
+      on.pointercancel={@input.release()}
+    ></canvas>
     if @has_gpu == false {
       <p class="notice" role="alert">"This page needs a browser that has WebGPU."</p>
     }

@@ -11,8 +11,20 @@ fn open_marsh(address: Str = "/?birds=4000") -> BrowserTab {
   tab.add_gpu()
   tab.resize(640, 400)
   tab.visit(address)
-  wait(100ms)
+  play_for(tab, 100ms)
   tab
+}
+
+// Lets time pass, and draws only the last of it.
+fn play_for(tab: BrowserTab, time: Duration) {
+  tab.set_gpu_drawing(false)
+  wait(time - 50ms)
+  tab.set_gpu_drawing(true)
+  wait(50ms)
+}
+
+fn point_at(tab: BrowserTab, x: F64, y: F64) {
+  tab.point_at(css("canvas"), (x + 80.0) * pixels_per_unit, (y + 75.0) * pixels_per_unit)
 }
 
 // The color at a place in the world.
@@ -60,4 +72,19 @@ test "a cloud of starlings darkens the middle of the sky" {
   tab = open_marsh(address: "/")
   expect 60 < shade(tab, 5.0, -31.0) < 160
   expect shade(tab, 5.0, -8.0) > 170 and shade(tab, 70.0, -31.0) > 170
+}
+
+test "the falcon flies toward the pointer, and dives when it's pressed" {
+  set_time_limit(3m)
+  tab = open_marsh()
+  expect brightness(tab, -31.5, -64.0) < 50
+
+  // It starts out level, and covers 16 units in a second.
+  point_at(tab, 75.0, -64.0)
+  play_for(tab, 500ms)
+  expect brightness(tab, -23.5, -64.0) < 50 and brightness(tab, -31.5, -64.0) > 130
+
+  tab.pointer_down()
+  play_for(tab, 500ms)
+  expect brightness(tab, -10.5, -64.0) < 50 and brightness(tab, -15.5, -64.0) > 130
 }

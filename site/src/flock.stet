@@ -3,6 +3,7 @@ import gpu
 import ./airspace { Cells }
 import ./bird { Bird }
 import ./crowding { Crowding }
+import ./falcon { Threat }
 import ./neighbors
 import ./wheeling { Wheel }
 
@@ -18,14 +19,15 @@ pub fn Flock.new(count: BirdCount, wheel: Wheel) -> Flock {
   Flock { birds: gpu.Buffer.filled_by(count, number => Bird(u32.wrap(number), wheel)) }
 }
 
-pub fn Flock.step(edit self, wheel: Wheel, seconds: F32) {
+pub fn Flock.step(edit self, wheel: Wheel, threat: Threat, seconds: F32) {
   places = gpu.Buffer.filled_by(@birds.size, number => some(@birds.items()[number].at))
   nearest = neighbors.find(places)
   (nearby, around) = (Crowding(places, fine_cells), Crowding(places, coarse_cells))
   @birds = gpu.Buffer.filled_by(@birds.size, number => {
     var one = @birds.items()[number]
     company = one.watch(nearest.items()[number], @birds.items())
-    one.fly(one.flocking(company, nearby.at(one.at), around.at(one.at), wheel), seconds)
+    flocking = one.flocking(company, nearby.at(one.at), around.at(one.at), wheel)
+    one.fly(flocking + threat.escape_from(one.at), seconds)
     one
   })
 }

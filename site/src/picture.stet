@@ -4,6 +4,7 @@ import gpu
 import graphics { Frame, RenderPass }
 import shading { black }
 import ./camera
+import ./falcon_drawing
 import ./marsh
 import ./silhouette { Silhouette }
 import ./world { World }
@@ -24,6 +25,7 @@ pub fn draw(canvas: HTMLCanvasElement, evening: World, lag: F32) {
       (pixel, reed) => reed.color_at(pixel, sky, blur),
     )
     draw_starlings(edit pass, evening, lag, blur)
+    falcon_drawing.draw(edit pass, evening.hunter, 2.6, sky.time - lag, lag, blur)
   })
 }
 

@@ -1,5 +1,7 @@
 // One evening over the marsh.
 import gpu
+import shading { vec2 }
+import ./falcon { Aim, Falcon }
 import ./flock { BirdCount, Flock }
 import ./wheeling { Wheel }
 import ./reeds { Reed }
@@ -14,6 +16,7 @@ pub type World {
   pub readonly dusk: F32 = 0,
   pub readonly stems: gpu.Buffer<Reed>,
   pub readonly starlings: Flock,
+  pub readonly hunter: Falcon = Falcon(vec2(-32, -64)),
 }
 
 pub fn World.new(bird_count: BirdCount) -> World {
@@ -25,8 +28,11 @@ pub fn World.new(bird_count: BirdCount) -> World {
 
 pub fn World.sky(self) -> Sky { Sky(F32(@time), @dusk) }
 
-pub fn World.step(edit self) {
+// With no `aim`, the falcon hunts by itself.
+pub fn World.step(edit self, aim: Aim?) {
   @time += step_seconds
   @dusk = min(@dusk + F32(step_seconds / evening_seconds), 1)
-  @starlings.step(Wheel { time: F32(@time) }, step_seconds)
+  wheel = Wheel { time: F32(@time) }
+  @hunter.step((aim else falcon.instinct(F32(@time), wheel.center())).over_marsh(), step_seconds)
+  @starlings.step(wheel, @hunter.threat(), step_seconds)
 }

@@ -1,5 +1,5 @@
-fn World.run(edit self, seconds: F64) {
-  for _ in 0..(seconds / step_seconds).round().to_int_clamped(0, 99_999) { @step() }
+fn World.run(edit self, seconds: F64, aim: Aim? = none) {
+  for _ in 0..(seconds / step_seconds).round().to_int_clamped(0, 99_999) { @step(aim) }
 }
 
 test "the flock wheels about above the marsh, and stays in sight" {

@@ -1,0 +1,56 @@
+// What the viewer is asking the falcon to do.
+import shading { Camera2d, Vec2, vec2 }
+import ./falcon { Aim, Falcon }
+
+// The falcon goes back to hunting by itself if it's left alone for this long.
+const patience_seconds = 12.0
+
+table Arrow | key: Str     | toward: Vec2 {
+  left      | "ArrowLeft"  | vec2(-1, 0)
+  right     | "ArrowRight" | vec2(1, 0)
+  up        | "ArrowUp"    | vec2(0, -1)
+  down      | "ArrowDown"  | vec2(0, 1)
+}
+
+// `pointer` runs from (0, 0) to (1, 1) across the window, and is none while the keys are in use.
+// `was_pressed` remembers a click that's over before the world's next step.
+pub type Controls {
+  pointer: Vec2? = none,
+  arrows: List<Arrow> = [],
+  is_pressed: Bool = false,
+  was_pressed: Bool = false,
+  idle_seconds: F64 = patience_seconds,
+}
+
+pub fn Controls.new() -> Controls { Controls {} }
+
+pub fn Controls.point(edit self, at: Vec2) { (@pointer, @idle_seconds) = (at, 0.0) }
+
+pub fn Controls.press(edit self) { (@is_pressed, @was_pressed) = (true, true) }
+
+pub fn Controls.release(edit self) { @is_pressed = false }
+
+pub fn Controls.key_down(edit self, key: Str) {
+  if key == " " { @press() }
+  arrow = Arrow.all.first_where(it => it.key == key) else return
+  if not @arrows.has(arrow) { @arrows.push(arrow) }
+  @pointer = none
+}
+
+pub fn Controls.key_up(edit self, key: Str) {
+  if key == " " { @release() }
+  @arrows.retain(arrow => arrow.key != key)
+}
+
+// The viewer's aim for one step of the world, or none if they're only watching.
+pub fn Controls.next_aim(edit self, view: Camera2d, hunter: Falcon, seconds: F64) -> Aim? {
+  is_diving = replace(edit @was_pressed, false) or @is_pressed
+  @idle_seconds = if is_diving or not @arrows.is_empty() { 0.0 } else { @idle_seconds + seconds }
+  if @idle_seconds >= patience_seconds { return none }
+  if @pointer is some(at) { return Aim { at: view.top_left + at * view.size, is_diving } }
+
+  // With no arrow held, the falcon keeps to its course.
+  var course = hunter.heading * 0.4
+  for arrow in @arrows { course += arrow.toward }
+  Aim { at: hunter.at + course * 20, is_diving }
+}

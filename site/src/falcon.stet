@@ -1,0 +1,70 @@
+// The falcon, and how it answers to whoever is flying it.
+import shading { Vec2, clamp, direction, mix, modulo, sign, sin, smoothstep, vec2 }
+
+const cruising_speed: F32 = 16
+pub const diving_speed: F32 = 31
+const trail_length = 24
+
+// Where the falcon is asked to go, and whether to dive there.
+pub data Aim { at: Vec2, is_diving: Bool }
+
+// The same aim, but not so far off that the falcon would be lost to sight.
+pub fn Aim.over_marsh(self) -> Aim {
+  Aim { ..self, at: @at.max(vec2(-76, -70)).min(vec2(76, 19)) }
+}
+
+// With nobody flying it, the falcon climbs beside the flock and dives through it now and then.
+pub fn instinct(time: F32, prey: Vec2) -> Aim {
+  if 2 < modulo(time, 13) < 3.4 { return Aim { at: prey, is_diving: true } }
+  Aim { at: vec2(sin(time * 0.24) * 44, -64), is_diving: false }
+}
+
+// `tuck` goes from 0 to 1 as the wings fold for a dive. `trail` has its latest places, oldest
+// first.
+pub type Falcon {
+  pub readonly at: Vec2,
+  pub readonly heading: Vec2 = vec2(1, 0),
+  pub readonly tuck: F32 = 0,
+  pub readonly trail: List<(Vec2, F32)> = [],
+  dive_seconds_left: F32 = 0,
+}
+
+pub fn Falcon.new(at: Vec2) -> Falcon { Falcon { at } }
+
+pub fn Falcon.is_diving(self) -> Bool { @dive_seconds_left > 0 }
+
+pub fn Falcon.velocity(self) -> Vec2 { @heading * mix(cruising_speed, diving_speed, @tuck) }
+
+pub fn Falcon.step(edit self, aim: Aim, seconds: F32) {
+  // A dive carries on for a moment after it's let go, so one click is enough for a whole one.
+  @dive_seconds_left = if aim.is_diving { 1.2 } else { max(@dive_seconds_left - seconds, 0) }
+  @tuck = mix(@tuck, if @is_diving() { 1 } else { 0 }, 5 * seconds)
+  @turn_toward(aim.at - @at, seconds)
+
+  @trail.push((@at, @tuck))
+  if @trail.size > trail_length { _ = @trail.remove(0) }
+  @at += @velocity() * seconds
+}
+
+// It can't stop, so it circles its goal. In a dive it follows through before it comes around.
+fn Falcon.turn_toward(edit self, offset: Vec2, seconds: F32) {
+  wanted = @heading.cross(offset).atan2(@heading.dot(offset))
+  agility = if @is_diving() { 0.4 + 4.6 * smoothstep(6, 22, offset.length()) } else { 3.2 }
+  turn = clamp(wanted * 6, -agility, agility) * seconds
+  @heading = @heading.rotate(direction(turn)).normalize_or_zero()
+}
+
+// The falcon as the starlings see it.
+pub data Threat { at: Vec2, heading: Vec2, tuck: F32, is_diving: Bool }
+
+pub fn Falcon.threat(self) -> Threat {
+  Threat { at: @at, heading: @heading, tuck: @tuck, is_diving: @is_diving() }
+}
+
+// The acceleration that takes a bird out of the falcon's path.
+pub fn Threat.escape_from(self, at: Vec2) -> Vec2 {
+  offset = at - (@at + @heading * (2 + @tuck * 3))
+  aside = @heading.perpendicular() * sign(@heading.cross(offset))
+  urgency = smoothstep(5 + @tuck * 3, 1, offset.length())
+  (aside + offset.normalize_or_zero() * 0.6) * (urgency * (34 + @tuck * 40))
+}
