@@ -5,34 +5,37 @@ import gpu
 
 pub const watched_count = 7
 
-// A bird waits this many instants from the start of one roll before it can make another. That keeps
-// a ripple from washing back over the birds that it came from.
-pub const rest_instants = 150
-
-// Each copy of a roll is one weaker than the roll that it copies, so a warning fades as it goes.
-pub const full_strength = 480
-
-pub type Age = u32 where it <= rest_instants
-pub type Strength = u32 where it <= full_strength
-
 // A bird's latest roll. `age` is 0 in the instant when it begins, and stops once the bird is
-// rested.
-pub data Roll { age: Age, strength: Strength }
+// rested. Each copy of a roll has less `strength` than the roll that it copies, so a warning fades.
+pub data Roll { age: u32, strength: u32 }
 
-pub const calm = Roll { age: rest_instants, strength: 0 }
+pub type Rest = u32 where 1 <= it <= 1000
+
+// A warning fades out in the time that this many rests take.
+const rests_per_warning = 4
 
 // What one bird is attending to. A neighbor's number that belongs to no bird is an empty place.
 pub data Attention { neighbors: [u32; watched_count], sees_falcon: Bool }
 
-// `spare` is where the next instant is worked out, so that every bird sees the same past.
-pub type Alarm { pub readonly rolls: gpu.Buffer<Roll>, spare: gpu.Buffer<Roll> }
-  where rolls.size == spare.size
+// A bird has to `rest` for that many instants from the start of one roll before it can make
+// another, which keeps a ripple from washing back over the birds that it came from. `spare` is
+// where the next instant is worked out, so that every bird sees the same past.
+pub type Alarm {
+  pub readonly rest: Rest,
+  pub readonly rolls: gpu.Buffer<Roll>,
+  spare: gpu.Buffer<Roll>,
+} where rolls.size == spare.size
 
-pub fn Alarm.new(bird_count: Size) -> Alarm {
+pub fn Alarm.new(bird_count: Size, rest: Rest) -> Alarm {
   claim result.rolls.size == bird_count
-  claim every roll in result.rolls.items() { roll == calm }
+  claim every roll in result.rolls.items() { roll.age == result.rest == rest }
 
-  Alarm { rolls: gpu.Buffer.filled(bird_count, calm), spare: gpu.Buffer.filled(bird_count, calm) }
+  calm = Roll { age: rest, strength: 0 }
+  Alarm {
+    rest,
+    rolls: gpu.Buffer.filled(bird_count, calm),
+    spare: gpu.Buffer.filled(bird_count, calm),
+  }
 }
 
 // Whether this bird began a roll in the latest instant, and made it harder than `strength`.
@@ -61,7 +64,7 @@ pub fn Alarm.advance(edit self, attention: gpu.Buffer<Attention>) {
 
   // A rested bird never misses the falcon, or a warning that has any strength left to pass on.
   claim every bird in 0..before.size {
-    if before[bird].age == rest_instants and @rolls.items()[bird].age != 0 {
+    if before[bird].age >= @rest and @rolls.items()[bird].age != 0 {
       not seen[bird].sees_falcon
         and every other in seen[bird].neighbors { not just_rolled_harder(before, other, 1) }
     }
@@ -69,27 +72,27 @@ pub fn Alarm.advance(edit self, attention: gpu.Buffer<Attention>) {
 
   // A bird that has rolled is left to finish, and gets its rest on time.
   claim every bird in 0..before.size {
-    if before[bird].age < rest_instants { @rolls.items()[bird].age == before[bird].age + 1 }
+    if before[bird].age < @rest { @rolls.items()[bird].age == before[bird].age + 1 }
   }
 
   @spare.each((bird, edit roll) => {
-    roll = next_roll(@rolls.items()[bird], attention.items()[bird], @rolls.items())
+    roll = next_roll(@rolls.items()[bird], attention.items()[bird], @rolls.items(), @rest)
   })
 
   swap(edit @rolls, edit @spare)
 }
 
-fn next_roll(own: Roll, attention: Attention, rolls: [Roll]) -> Roll {
-  if own.age < rest_instants { return Roll { ..own, age: own.age + 1 } }
-  if attention.sees_falcon { return Roll { age: 0, strength: full_strength } }
+fn next_roll(own: Roll, attention: Attention, rolls: [Roll], rest: Rest) -> Roll {
+  if own.age < rest { return Roll { ..own, age: own.age + 1 } }
+  if attention.sees_falcon { return Roll { age: 0, strength: rest * rests_per_warning } }
 
   warning = strongest_warning(attention.neighbors, rolls)
-  if warning > 1 { Roll { age: 0, strength: warning - 1 } } else { calm }
+  if warning > 1 { Roll { age: 0, strength: warning - 1 } } else { own }
 }
 
 // The strength of the hardest roll that these birds have just begun, or 0 if there's none.
-fn strongest_warning(neighbors: [u32; watched_count], rolls: [Roll]) -> Strength {
-  var strongest: Strength = 0
+fn strongest_warning(neighbors: [u32; watched_count], rolls: [Roll]) -> u32 {
+  var strongest: u32 = 0
   for other in neighbors {
     if rolls.get(other) is some(roll) and roll.age == 0 {
       strongest = max(strongest, roll.strength)

@@ -13,7 +13,7 @@ fn Alarm.beginning(self) -> List<Int> {
 }
 
 test "nobody rolls until the falcon is seen" {
-  var alarm = Alarm(8)
+  var alarm = Alarm(8, 120)
   for _ in 0..400 {
     alarm.advance(ring(8, false))
     expect alarm.beginning() == []
@@ -21,7 +21,7 @@ test "nobody rolls until the falcon is seen" {
 }
 
 test "a warning moves one bird in each instant, and doesn't come back" {
-  var alarm = Alarm(6), history = List<List<Int>>()
+  var alarm = Alarm(6, 120), history = List<List<Int>>()
   for instant in 0..6 {
     alarm.advance(ring(6, instant == 0))
     history.push(alarm.beginning())
@@ -31,7 +31,7 @@ test "a warning moves one bird in each instant, and doesn't come back" {
 }
 
 test "a bird that keeps seeing the falcon rolls again after each rest" {
-  var alarm = Alarm(3), instants = List<Int>()
+  var alarm = Alarm(3, 150), instants = List<Int>()
   for instant in 0..400 {
     alarm.advance(ring(3, true))
     if alarm.beginning().has(0) { instants.push(instant) }
@@ -41,7 +41,7 @@ test "a bird that keeps seeing the falcon rolls again after each rest" {
 }
 
 test "a warning fades out before it has crossed a very wide flock" {
-  var alarm = Alarm(1200), rolled = 0
+  var alarm = Alarm(1200, 120), rolled = 0
   (hunted, quiet) = (ring(1200, true), ring(1200, false))
   for instant in 0..600 {
     alarm.advance(if instant == 0 { hunted } else { quiet })

@@ -70,21 +70,43 @@ test "a bed of sunlit reeds stands in front of the water" {
 test "a cloud of starlings darkens the middle of the sky" {
   set_time_limit(3m)
   tab = open_marsh(address: "/")
-  expect 60 < shade(tab, 5.0, -31.0) < 160
-  expect shade(tab, 5.0, -8.0) > 170 and shade(tab, 70.0, -31.0) > 170
+  expect 60 < shade(tab, 5.0, -42.0) < 160
+  expect shade(tab, 5.0, -8.0) > 170 and shade(tab, 50.0, -42.0) > 170
 }
 
 test "the falcon flies toward the pointer, and dives when it's pressed" {
   set_time_limit(3m)
   tab = open_marsh()
-  expect brightness(tab, -31.5, -64.0) < 50
+  expect brightness(tab, -41.5, -64.0) < 50
 
   // It starts out level, and covers 16 units in a second.
   point_at(tab, 75.0, -64.0)
   play_for(tab, 500ms)
-  expect brightness(tab, -23.5, -64.0) < 50 and brightness(tab, -31.5, -64.0) > 130
+  expect brightness(tab, -33.5, -64.0) < 50 and brightness(tab, -41.5, -64.0) > 130
 
   tab.pointer_down()
   play_for(tab, 500ms)
-  expect brightness(tab, -10.5, -64.0) < 50 and brightness(tab, -15.5, -64.0) > 130
+  expect brightness(tab, -20.5, -64.0) < 50 and brightness(tab, -25.5, -64.0) > 130
+}
+
+// The darkest that the middle of the flock gets while the falcon is still over 20 units away.
+fn darkest_ahead_of_falcon(is_diving: Bool) -> Int {
+  tab = open_marsh(address: "/?birds=30000")
+  point_at(tab, 0.0, -44.0)
+  if is_diving { tab.pointer_down() }
+  play_for(tab, 300ms)
+
+  var darkest = 255
+  for _ in 0..6 {
+    play_for(tab, 80ms)
+    darkest = min(darkest, shade(tab, 0.0, -44.0))
+  }
+
+  tab.close()
+  darkest
+}
+
+test "a dive sends a dark ripple ahead of the falcon" {
+  set_time_limit(5m)
+  expect darkest_ahead_of_falcon(true) < darkest_ahead_of_falcon(false) - 30
 }

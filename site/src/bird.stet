@@ -1,13 +1,12 @@
 // One starling, and how it flies.
 import math { tau }
-import shading { Vec2, direction, random, sin, smoothstep, sqrt, vec2 }
+import shading { Vec2, direction, random, sin, sqrt, vec2 }
 import ./alarm { watched_count }
 import ./crowding { Crowd }
 import ./neighbors { Nearest }
 import ./wheeling { Wheel }
 
 const cruising_speed: F32 = 12
-const personal_space: F32 = 0.18
 
 // `quirk` is a number from 0 to 1 that keeps birds from doing things in unison.
 pub data Bird { number: u32, quirk: F32, at: Vec2, velocity: Vec2 }
@@ -32,14 +31,14 @@ pub data Company {
   jostle: Vec2 = Vec2.zero(),
 }
 
-pub fn Bird.watch(self, nearest: Nearest, birds: [Bird]) -> Company {
+pub fn Bird.watch(self, nearest: Nearest, birds: [Bird], personal_space: F32) -> Company {
   var company = Company {}
   for number in nearest {
     other = birds.get(number) else continue
     offset = other.at - @at
     company.offset += offset / watched_count
     company.slip += (other.velocity - @velocity) / watched_count
-    company.jostle -= offset.normalize_or_zero() * smoothstep(personal_space, 0, offset.length())
+    company.jostle -= offset.normalize_or_zero() * max(personal_space - offset.length(), 0)
   }
 
   company
@@ -48,12 +47,13 @@ pub fn Bird.watch(self, nearest: Nearest, birds: [Bird]) -> Company {
 // The acceleration of a bird that's wheeling with the flock. It shuns a crush that's `nearby`, and
 // is drawn to the mass of birds that's `around` it.
 pub fn Bird.flocking(self, company: Company, nearby: Crowd, around: Crowd, wheel: Wheel) -> Vec2 {
-  following = company.slip * 6 + company.offset * 2 + company.jostle * 10
+  following =
+    company.slip * 6 + company.offset * min(company.offset.length() * 2, 3) + company.jostle * 80
   spreading = nearby.slope * (-24 * (nearby.density + 1) / (nearby.density + 0.3))
   gathering = around.slope * (40 / (around.density + 0.3))
   sweeping = (wheel.velocity_at(@at) - @velocity) * 1.5
   cruising = @velocity.normalize_or_zero() * ((cruising_speed - @velocity.length()) * 0.8)
-  whim = direction(@quirk * 500 + wheel.time * (2 + @quirk * 2)) * (14 + @quirk.powi(60) * 70)
+  whim = direction(@quirk * 500 + wheel.time * (2 + @quirk * 2)) * (11 + @quirk.powi(60) * 70)
   following + spreading + gathering + sweeping + cruising + whim
 }
 

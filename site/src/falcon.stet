@@ -3,6 +3,7 @@ import shading { Vec2, clamp, direction, mix, modulo, sign, sin, smoothstep, vec
 
 const cruising_speed: F32 = 16
 pub const diving_speed: F32 = 31
+pub const sighting_distance: F32 = 7
 const trail_length = 24
 
 // Where the falcon is asked to go, and whether to dive there.
@@ -61,10 +62,14 @@ pub fn Falcon.threat(self) -> Threat {
   Threat { at: @at, heading: @heading, tuck: @tuck, is_diving: @is_diving() }
 }
 
+pub fn Threat.is_seen_diving_from(self, at: Vec2) -> Bool {
+  @is_diving and (at - @at).length() < sighting_distance
+}
+
 // The acceleration that takes a bird out of the falcon's path.
 pub fn Threat.escape_from(self, at: Vec2) -> Vec2 {
   offset = at - (@at + @heading * (2 + @tuck * 3))
   aside = @heading.perpendicular() * sign(@heading.cross(offset))
-  urgency = smoothstep(5 + @tuck * 3, 1, offset.length())
-  (aside + offset.normalize_or_zero() * 0.6) * (urgency * (34 + @tuck * 40))
+  urgency = smoothstep(4.5 + @tuck * 2, 0.5, offset.length())
+  (aside + offset.normalize_or_zero() * 0.6) * (urgency * (26 + @tuck * 26))
 }

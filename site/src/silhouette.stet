@@ -6,8 +6,8 @@ import shading { Vec2, direction, exp, rgb, saturate, sqrt }
 
 const plumage = rgb(0.006, 0.005, 0.014)
 
-// `size` is the length of a wing.
-pub data Silhouette { at: Vec2, size: F32 }
+// `size` is the length of a wing. `bank` is 0 in level flight, and 1 at the height of a roll.
+pub data Silhouette { at: Vec2, size: F32, bank: F32 }
 
 // `blur` is the width of a pixel.
 pub fn draw_all(edit pass: RenderPass, shapes: gpu.Buffer<Silhouette>, blur: F32) {
@@ -27,8 +27,8 @@ pub fn draw_all(edit pass: RenderPass, shapes: gpu.Buffer<Silhouette>, blur: F32
   )
 }
 
-// How much of the sky the bird hides.
-fn Silhouette.area(self) -> F32 { @size * @size * 0.42 }
+// How much of the sky the bird hides. A bird that rolls shows the flat of its wings.
+fn Silhouette.area(self) -> F32 { @size * @size * (0.38 + @bank * 1.2) }
 
 fn Silhouette.speck_radius(self, blur: F32) -> F32 { max(sqrt(@area()) * 0.8, blur * 1.1) }
 

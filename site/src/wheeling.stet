@@ -21,11 +21,22 @@ pub fn Wheel.velocity_at(self, at: Vec2) -> Vec2 {
   local_time = @time + offset.dot(direction(@time * 0.13)) * 0.04
   onward = @route(local_time + 0.5) - @route(local_time - 0.5)
 
-  stray = offset * vec2(0.6, 1.1)
-  homeward = -(stray * vec2(0.6, 1.1)).normalize_or_zero()
-    * (10 * smoothstep(5, 42, stray.length()) + 12 * smoothstep(36, 60, stray.length()))
-  clearance = vec2(0, 12 * smoothstep(-58, -76, at.y) - 16 * smoothstep(-20, -3, at.y))
-  onward + homeward + clearance + @gusts(offset)
+  onward + homeward(offset) + clearance(at) + @gusts(offset)
+}
+
+// The cloud may spread farther sideways than up and down.
+fn homeward(offset: Vec2) -> Vec2 {
+  squash = vec2(0.6, 1.1)
+  stray = (offset * squash).length()
+  speed = 10 * smoothstep(5, 42, stray) + 12 * smoothstep(36, 60, stray)
+  (offset * squash * squash).normalize_or_zero() * -speed
+}
+
+// This keeps the birds off the water, and in sight.
+fn clearance(at: Vec2) -> Vec2 {
+  inward = smoothstep(-56, -80, at.x) - smoothstep(56, 80, at.x)
+  downward = smoothstep(-56, -75, at.y) - smoothstep(-20, -2, at.y)
+  vec2(inward, downward) * 18
 }
 
 // Each gust is a bent wave that turns slowly. It shears the cloud along its crests, and squeezes it

@@ -10,19 +10,22 @@ import ./sky { Sky }
 pub const step_seconds = 1.0 / 30.0
 const evening_seconds = 180.0
 
+// The evening opens this far into the flock's route, where it makes one broad cloud.
+const opening_seconds = 46.0
+
 // `dusk` runs from 0 when the evening begins to 1 at nightfall.
 pub type World {
   pub readonly time: F64 = 0.0,
   pub readonly dusk: F32 = 0,
   pub readonly stems: gpu.Buffer<Reed>,
   pub readonly starlings: Flock,
-  pub readonly hunter: Falcon = Falcon(vec2(-32, -64)),
+  pub readonly hunter: Falcon = Falcon(vec2(-42, -64)),
 }
 
 pub fn World.new(bird_count: BirdCount) -> World {
   World {
     stems: gpu.Buffer.of(reeds.bed() + reeds.foreground()),
-    starlings: Flock(bird_count, Wheel { time: 0 }),
+    starlings: Flock(bird_count, Wheel { time: opening_seconds }),
   }
 }
 
@@ -32,7 +35,7 @@ pub fn World.sky(self) -> Sky { Sky(F32(@time), @dusk) }
 pub fn World.step(edit self, aim: Aim?) {
   @time += step_seconds
   @dusk = min(@dusk + F32(step_seconds / evening_seconds), 1)
-  wheel = Wheel { time: F32(@time) }
+  wheel = Wheel { time: F32(@time + opening_seconds) }
   @hunter.step((aim else falcon.instinct(F32(@time), wheel.center())).over_marsh(), step_seconds)
   @starlings.step(wheel, @hunter.threat(), step_seconds)
 }
