@@ -3,7 +3,7 @@ import browser
 import gpu
 import graphics
 import router
-import shading { vec2 }
+import shading { saturate, vec2 }
 import ./picture
 import ./camera
 import ./controls { Controls }
@@ -18,6 +18,9 @@ var input = Controls()
 fn flock_size() -> BirdCount {
   BirdCount.of(router.query("birds")?.to_int() else 0) else full_size
 }
+
+// An address such as /?dusk=0.6 opens the page later in the evening.
+fn starting_dusk() -> F32 { saturate(F32(router.query("dusk")?.to_float() else 0.0)) }
 
 // A browser may take its GPU away, as after a long sleep, and then have none for a while.
 task find_gpu {
@@ -35,7 +38,7 @@ task find_gpu {
 task play {
   run while @has_gpu == true and @screen is some(canvas)
 
-  var evening = World(flock_size())
+  var evening = World(flock_size(), dusk: starting_dusk())
   var last_frame = await Window.next_frame(), unspent = 0.0
   loop {
     now = await Window.next_frame()

@@ -45,6 +45,11 @@ fn strip(tab: BrowserTab, x: F64, y: F64, count: Size) -> List<Int> {
 // The flock is grainy, so this averages over a few pixels.
 fn shade(tab: BrowserTab, x: F64, y: F64) -> Int { strip(tab, x - 1.0, y, 8).sum() / 8 }
 
+// The average brightness of a wider area.
+fn patch(tab: BrowserTab, x: F64, y: F64) -> Int {
+  List.filled_by(24, k => brightness(tab, x + F64(k % 8) - 3.5, y + F64(k / 8) - 1.0)).sum() / 24
+}
+
 test "a browser with no GPU is told what it needs" {
   expect open_tab("/").is_visible("This page needs a browser that has WebGPU.")
 }
@@ -109,4 +114,16 @@ fn darkest_ahead_of_falcon(is_diving: Bool) -> Int {
 test "a dive sends a dark ripple ahead of the falcon" {
   set_time_limit(5m)
   expect darkest_ahead_of_falcon(true) < darkest_ahead_of_falcon(false) - 30
+}
+
+test "after sunset the birds pour down a funnel, and darken the reeds" {
+  set_time_limit(8m)
+  tab = open_marsh(address: "/?birds=4000&dusk=0.78")
+  (bare_reeds, open_water) = (patch(tab, 4.0, 12.0), patch(tab, 4.0, 4.0))
+
+  play_for(tab, 3s)
+  expect patch(tab, 4.0, 4.0) < open_water - 15
+
+  play_for(tab, 6s)
+  expect patch(tab, 4.0, 12.0) < bare_reeds * 2 / 3 < patch(tab, 45.0, 14.0)
 }

@@ -15,8 +15,9 @@ pub fn Aim.over_marsh(self) -> Aim {
 }
 
 // With nobody flying it, the falcon climbs beside the flock and dives through it now and then.
-pub fn instinct(time: F32, prey: Vec2) -> Aim {
-  if 2 < modulo(time, 13) < 3.4 { return Aim { at: prey, is_diving: true } }
+// It gives up as the light goes.
+pub fn instinct(time: F32, dusk: F32, prey: Vec2) -> Aim {
+  if 2 < modulo(time, 13) < 3.4 and dusk < 0.55 { return Aim { at: prey, is_diving: true } }
   Aim { at: vec2(sin(time * 0.24) * 44, -64), is_diving: false }
 }
 
@@ -64,6 +65,11 @@ pub fn Falcon.threat(self) -> Threat {
 
 pub fn Threat.is_seen_diving_from(self, at: Vec2) -> Bool {
   @is_diving and (at - @at).length() < sighting_distance
+}
+
+// Whether a bird here would leave its reed. One with more `nerve`, from 0 to 1, sits tighter.
+pub fn Threat.flushes(self, at: Vec2, nerve: F32) -> Bool {
+  (at - @at).length() < (6 + @tuck * 7) * (1 - nerve * 0.6)
 }
 
 // The acceleration that takes a bird out of the falcon's path.

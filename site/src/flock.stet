@@ -1,18 +1,21 @@
 // All the starlings, which live on the GPU.
 import gpu
-import shading { saturate, smoothstep }
+import shading { Vec2, random, saturate, smoothstep }
 import ./airspace { Cells }
 import ./alarm { Alarm, Attention }
 import ./bird { Bird }
 import ./crowding { Crowding }
 import ./falcon { Threat }
+import ./landing
 import ./neighbors { Nearest }
+import ./reeds { Reed }
+import ./roost { Roost, places_per_reed }
 import ./wheeling { Wheel }
 
 pub const full_size = 100_000
 pub type BirdCount = u32 where 1000 <= it <= full_size
 
-const personal_space: F32 = 0.3
+const personal_space: F32 = 0.26
 const fine_cells = Cells { rows: 96 }
 const coarse_cells = Cells { rows: 32 }
 
@@ -23,8 +26,10 @@ const steps_between_rolls = 10
 pub type Flock {
   pub readonly birds: gpu.Buffer<Bird>,
   pub readonly warnings: Alarm,
+  pub readonly roosting: Roost,
   // How many times farther apart the birds are than in a flock of full size.
   pub readonly sparseness: F32,
+  seed: u32 = 0,
 }
 
 pub fn Flock.new(count: BirdCount, wheel: Wheel) -> Flock {
@@ -34,32 +39,80 @@ pub fn Flock.new(count: BirdCount, wheel: Wheel) -> Flock {
   Flock {
     birds: gpu.Buffer.filled_by(count, number => Bird(u32.wrap(number), wheel)),
     warnings: Alarm(count, u32(instants_per_step * steps_between_rolls)),
+    roosting: Roost(count, reeds.count),
     sparseness,
   }
 }
 
-pub fn Flock.step(edit self, wheel: Wheel, threat: Threat, seconds: F32) {
-  places = gpu.Buffer.filled_by(@birds.size, number => some(@birds.items()[number].at))
+// `stems` are the reeds, in the order of their numbers.
+pub fn Flock.step(edit self, wheel: Wheel, threat: Threat, stems: gpu.Buffer<Reed>, seconds: F32) {
+  @take_places(threat)
+  @sit_or_leave(threat, stems, wheel.time, seconds)
+
+  places = gpu.Buffer.filled_by(@birds.size, number => @birds.items()[number].place_in_air())
   nearest = neighbors.find(places)
   @pass_warnings(nearest, threat)
+  @fly(places, nearest, wheel, threat, seconds)
+}
 
-  (nearby, around) = (Crowding(places, fine_cells), Crowding(places, coarse_cells))
-  @birds = gpu.Buffer.filled_by(@birds.size, number => {
-    var one = @birds.items()[number]
-    company = one.watch(nearest.items()[number], @birds.items(), personal_space * @sparseness)
-    flocking = one.flocking(company, nearby.at(one.at), around.at(one.at), wheel)
-    one.fly(flocking + threat.escape_from(one.at), seconds)
-    one
+fn Flock.take_places(edit self, threat: Threat) {
+  @seed = @seed +% full_size
+  @roosting.settle(gpu.Buffer.filled_by(@birds.size, number => {
+    one = @birds.items()[number]
+    landing.wish(one, @roosting.perches.items()[number], threat, random(@seed +% one.number))
+  }))
+}
+
+// The roost has the last word on which birds are sitting.
+fn Flock.sit_or_leave(edit self, threat: Threat, stems: gpu.Buffer<Reed>, time: F32, seconds: F32) {
+  @birds.each((number, edit one) => {
+    if @roosting.perches.items()[number] is some(place) {
+      one.sit(stems.items()[place / places_per_reed].perch(place, time), seconds)
+    } else if one.intent is :roosting {
+      one.burst_from(threat.at)
+    }
   })
 }
 
 fn Flock.pass_warnings(edit self, nearest: gpu.Buffer<Nearest>, threat: Threat) {
   attention = gpu.Buffer.filled_by(@birds.size, number => Attention {
     neighbors: nearest.items()[number],
-    sees_falcon: threat.is_seen_diving_from(@birds.items()[number].at),
+    sees_falcon: @birds.items()[number].place_in_air() is some(at)
+      and threat.is_seen_diving_from(at),
   })
 
-  for _ in 0..@warnings.rest / steps_between_rolls { @warnings.advance(attention) }
+  instants = @warnings.rest / steps_between_rolls
+  for _ in 0..instants { @warnings.advance(attention) }
+  @birds.each((number, edit one) => {
+    if @warnings.rolls.items()[number].age < instants { one.feel_roll() }
+  })
+}
+
+fn Flock.fly(
+  edit self,
+  places: gpu.Buffer<Vec2?>,
+  nearest: gpu.Buffer<Nearest>,
+  wheel: Wheel,
+  threat: Threat,
+  seconds: F32,
+) {
+  (nearby, around) = (Crowding(places, fine_cells), Crowding(places, coarse_cells))
+  @birds = gpu.Buffer.filled_by(@birds.size, number => {
+    var one = @birds.items()[number]
+    if one.intent is :roosting { return one }
+
+    company = one.watch(nearest.items()[number], @birds.items(), personal_space * @sparseness)
+    if landing.loses_nerve(one, wheel.dusk) { one.shy() }
+    one.intent = landing.next_intent(one, company, wheel)
+    steering = match one.intent {
+      :descending => landing.descending(one, company, wheel)
+      :searching => landing.searching(one, wheel.time)
+      else => one.flocking(company, nearby.at(one.at), around.at(one.at), wheel)
+    }
+
+    one.fly(steering + threat.escape_from(one.at), seconds)
+    one
+  })
 }
 
 // How far a bird was rolled over, from 0 to 1, at this share of a step before the latest one.

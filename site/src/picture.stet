@@ -42,7 +42,7 @@ fn develop(scene: Texture, pixel: Fragment) -> Rgb {
 
 fn draw_starlings(edit pass: RenderPass, evening: World, lag: F32, blur: F32) {
   birds = evening.starlings.birds
-  size = 0.225 * evening.starlings.sparseness.pow(0.8)
+  size = 0.24 * evening.starlings.sparseness.pow(0.85)
   shapes = gpu.Buffer.filled_by(birds.size, number => {
     one = birds.items()[number]
     bank = evening.starlings.bank_of(number, lag / step_seconds)

@@ -2,15 +2,17 @@
 // fold the cloud as it goes. This is the same for every bird at a given place.
 import shading { Vec2, direction, sin, smoothstep, vec2 }
 
-// `time` is in seconds.
-pub data Wheel { time: F32 }
+// `time` is in seconds. The loop tightens as `dusk` deepens.
+pub data Wheel { time: F32, dusk: F32 = 0 }
 
 pub fn Wheel.center(self) -> Vec2 { @route(@time) }
+
+fn Wheel.settling(self) -> F32 { smoothstep(0.46, 0.62, @dusk) }
 
 fn Wheel.route(self, time: F32) -> Vec2 {
   across = 25 * sin(time * 0.27) + 6 * sin(time * 0.61 + 1)
   down = 9 * sin(time * 0.47 + 2.2) + 3 * sin(time * 0.19)
-  vec2(0, -38) + vec2(across, down)
+  vec2(0, -38) + vec2(across, down) * vec2(1, 1).mix(vec2(0.45, 0.2), @settling())
 }
 
 // The velocity that a bird here would settle to, if it were alone.
@@ -21,7 +23,13 @@ pub fn Wheel.velocity_at(self, at: Vec2) -> Vec2 {
   local_time = @time + offset.dot(direction(@time * 0.13)) * 0.04
   onward = @route(local_time + 0.5) - @route(local_time - 0.5)
 
-  onward + homeward(offset) + clearance(at) + @gusts(offset)
+  // In the end the cloud spreads out over the funnel's mouth, and slides into it.
+  inward = (vec2(0, 12) - offset) * vec2(0.04, 0.14)
+  onward
+    + homeward(offset)
+    + clearance(at)
+    + @gusts(offset) * (1 - @settling() * 0.4)
+    + inward * @settling()
 }
 
 // The cloud may spread farther sideways than up and down.

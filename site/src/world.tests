@@ -49,3 +49,58 @@ test "a dive's warning starts beside the falcon, and then outruns it" {
   expect 10 < (evening.hunter.at - start).length() < 16
   expect evening.rolling().count(one => (one.at - evening.hunter.at).length() > 20) > 20
 }
+
+fn World.roosting_count(self) -> Int {
+  @starlings.roosting.perches.items().count(perch => perch is not none)
+}
+
+// Goes by the birds that are drawn, to check that the flock does as the roost says.
+fn World.expect_birds_on_their_reeds(self) {
+  var loads = List.filled(reeds.count, 0)
+  for number, one in @starlings.birds.items() {
+    perch = @starlings.roosting.perches.items()[number]
+    expect (one.intent is :roosting) == (perch is not none)
+    if perch is some(place) {
+      loads[place / 16] += 1
+      expect loads[place / 16] <= 16 and (one.at - @stems.items()[place / 16].root).length() < 9
+    }
+  }
+}
+
+test "left alone, the flock feints, holds off until sunset, and then all lands in a rush" {
+  set_time_limit(5m)
+  var evening = World(1500), roosting = List<Int>(), has_feinted = false
+  for second in 0..150 {
+    evening.run(1.0)
+    evening.expect_birds_on_their_reeds()
+    roosting.push(evening.roosting_count())
+    going_down = evening.starlings.birds.items().count(one => one.intent is :descending)
+    if second < 95 and going_down > 30 { has_feinted = true }
+  }
+
+  expect has_feinted and roosting[95] == 0 and roosting[149] == 1500
+  expect roosting.count(count => 150 < count < 1350) < 25
+}
+
+test "a dive puts tired birds off landing" {
+  set_time_limit(3m)
+  var calm = World(1500, dusk: 0.66), harried = World(1500, dusk: 0.66)
+  calm.run(8.0)
+  harried.run(8.0, aim: Aim { at: vec2(0, -32), is_diving: true })
+  expect harried.roosting_count() < calm.roosting_count() / 3
+}
+
+test "the falcon flushes birds from the reeds, and they settle again" {
+  set_time_limit(3m)
+  var evening = World(1500, dusk: 0.78)
+  evening.run(12.0)
+  expect evening.roosting_count() == 1500
+
+  evening.hunter = Falcon(vec2(-25, 14))
+  evening.run(1.5, aim: Aim { at: vec2(70, 14), is_diving: true })
+  expect evening.roosting_count() < 1000
+  evening.expect_birds_on_their_reeds()
+
+  evening.run(20.0)
+  expect evening.roosting_count() == 1500
+}
