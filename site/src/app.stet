@@ -6,13 +6,19 @@ import router
 import shading { saturate, vec2 }
 import ./picture
 import ./camera
+import ./captions { Captions }
+import ./census { Census, Tally }
 import ./controls { Controls }
 import ./flock { BirdCount, full_size }
 import ./world { World, step_seconds }
 
+const milliseconds_between_counts = 200.0
+
 var screen: HTMLCanvasElement? = none
 var has_gpu: Bool? = none
 var input = Controls()
+var counts = Census { flying: flock_size() }
+var dusk: F32 = 0
 
 // A slow device can ask for fewer birds, by an address such as /?birds=20000.
 fn flock_size() -> BirdCount {
@@ -39,7 +45,7 @@ task play {
   run while @has_gpu == true and @screen is some(canvas)
 
   var evening = World(flock_size(), dusk: starting_dusk())
-  var last_frame = await Window.next_frame(), unspent = 0.0
+  var last_frame = await Window.next_frame(), unspent = 0.0, next_count = 0.0
   loop {
     now = await Window.next_frame()
 
@@ -52,9 +58,22 @@ task play {
       unspent -= step_seconds
     }
 
+    if now >= next_count {
+      next_count = now + milliseconds_between_counts
+      report(Tally(evening.starlings), evening.dusk)
+    }
+
     graphics.resize_to_display(canvas)
     picture.draw(canvas, evening, F32(step_seconds - unspent))
   }
+}
+
+// Frames go on being drawn while this waits for the GPU.
+action report(tally: Tally, dusk_then: F32) {
+  skip if running
+
+  @counts = await tally.read()
+  @dusk = dusk_then
 }
 
 // A key that's let go in another window is never reported.
@@ -83,6 +102,9 @@ view Page() {
       on.pointerup={@input.release()}
       on.pointercancel={@input.release()}
     ></canvas>
+    if @has_gpu == true {
+      <Captions counts={@counts} dusk={@dusk} is_playing={@input.is_in_use()}/>
+    }
     if @has_gpu == false {
       <p class="notice" role="alert">"This page needs a browser that has WebGPU."</p>
     }

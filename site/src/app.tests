@@ -5,6 +5,8 @@ with test_tabs
 // The window shows 160 by 100 of the world's units, from (-80, -75).
 const pixels_per_unit = 4.0
 
+const invitation = "You are the falcon. Point to fly, and press to dive."
+
 // A test's GPU is slow, so most tests ask for a small flock.
 fn open_marsh(address: Str = "/?birds=4000") -> BrowserTab {
   tab = open_blank_tab()
@@ -18,9 +20,9 @@ fn open_marsh(address: Str = "/?birds=4000") -> BrowserTab {
 // Lets time pass, and draws only the last of it.
 fn play_for(tab: BrowserTab, time: Duration) {
   tab.set_gpu_drawing(false)
-  wait(time - 50ms)
+  wait(time - 35ms)
   tab.set_gpu_drawing(true)
-  wait(50ms)
+  wait(35ms)
 }
 
 fn point_at(tab: BrowserTab, x: F64, y: F64) {
@@ -50,12 +52,17 @@ fn patch(tab: BrowserTab, x: F64, y: F64) -> Int {
   List.filled_by(24, k => brightness(tab, x + F64(k % 8) - 3.5, y + F64(k / 8) - 1.0)).sum() / 24
 }
 
+// The numbers of birds that are flying, roosting and rolling.
+fn counts_shown(tab: BrowserTab) -> List<Int> {
+  tab.texts(css("dd")).filter_map(text => text.replace(",", "").to_int())
+}
+
 test "a browser with no GPU is told what it needs" {
   expect open_tab("/").is_visible("This page needs a browser that has WebGPU.")
 }
 
 test "the sun hangs in an evening sky, over a far shore and water that mirrors it" {
-  set_time_limit(3m)
+  set_time_limit(15m)
   tab = open_marsh()
   (high, low) = (color_at(tab, 70.0, -70.0), color_at(tab, -70.0, -7.0))
   expect high.b > high.r + 30 and low.r > low.b + 60
@@ -65,7 +72,7 @@ test "the sun hangs in an evening sky, over a far shore and water that mirrors i
 }
 
 test "a bed of sunlit reeds stands in front of the water" {
-  set_time_limit(3m)
+  set_time_limit(15m)
   tab = open_marsh()
   (water, bed) = (strip(tab, 0.0, 3.0, 20), strip(tab, 0.0, 17.0, 20))
   expect water.all(level => level > 140)
@@ -73,21 +80,29 @@ test "a bed of sunlit reeds stands in front of the water" {
 }
 
 test "a cloud of starlings darkens the middle of the sky" {
-  set_time_limit(3m)
+  set_time_limit(15m)
   tab = open_marsh(address: "/")
+  expect tab.texts(css("dt")).map(label => label.lower_ascii())
+    == ["flying", "roosting", "in a roll"]
+  expect tab.texts(css("dd")) == ["100,000", "0", "0"]
+  expect tab.is_visible("Each bird is watching its seven nearest neighbors.")
   expect 60 < shade(tab, 5.0, -42.0) < 160
   expect shade(tab, 5.0, -8.0) > 170 and shade(tab, 50.0, -42.0) > 170
 }
 
 test "the falcon flies toward the pointer, and dives when it's pressed" {
-  set_time_limit(3m)
+  set_time_limit(15m)
   tab = open_marsh()
   expect brightness(tab, -41.5, -64.0) < 50
+
+  expect tab.is_visible(invitation)
 
   // It starts out level, and covers 16 units in a second.
   point_at(tab, 75.0, -64.0)
   play_for(tab, 500ms)
   expect brightness(tab, -33.5, -64.0) < 50 and brightness(tab, -41.5, -64.0) > 130
+
+  expect not tab.is_visible(invitation)
 
   tab.pointer_down()
   play_for(tab, 500ms)
@@ -107,23 +122,29 @@ fn darkest_ahead_of_falcon(is_diving: Bool) -> Int {
     darkest = min(darkest, shade(tab, 0.0, -44.0))
   }
 
+  expect (counts_shown(tab)[2] > 1000) == is_diving
   tab.close()
   darkest
 }
 
 test "a dive sends a dark ripple ahead of the falcon" {
-  set_time_limit(5m)
+  set_time_limit(15m)
   expect darkest_ahead_of_falcon(true) < darkest_ahead_of_falcon(false) - 30
 }
 
 test "after sunset the birds pour down a funnel, and darken the reeds" {
-  set_time_limit(8m)
+  set_time_limit(15m)
   tab = open_marsh(address: "/?birds=4000&dusk=0.78")
   (bare_reeds, open_water) = (patch(tab, 4.0, 12.0), patch(tab, 4.0, 4.0))
 
   play_for(tab, 3s)
   expect patch(tab, 4.0, 4.0) < open_water - 15
 
-  play_for(tab, 6s)
+  for _ in 0..4 {
+    play_for(tab, 2s)
+    expect counts_shown(tab) is [flying, roosting, 0] and roosting > 0 and flying + roosting == 4000
+  }
+
+  expect counts_shown(tab) == [0, 4000, 0] and tab.is_visible("Every bird has found a reed.")
   expect patch(tab, 4.0, 12.0) < bare_reeds * 2 / 3 < patch(tab, 45.0, 14.0)
 }

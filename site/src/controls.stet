@@ -24,6 +24,8 @@ pub type Controls {
 
 pub fn Controls.new() -> Controls { Controls {} }
 
+pub fn Controls.is_in_use(self) -> Bool { @idle_seconds < patience_seconds }
+
 pub fn Controls.point(edit self, at: Vec2) { (@pointer, @idle_seconds) = (at, 0.0) }
 
 pub fn Controls.press(edit self) { (@is_pressed, @was_pressed) = (true, true) }
@@ -46,7 +48,7 @@ pub fn Controls.key_up(edit self, key: Str) {
 pub fn Controls.next_aim(edit self, view: Camera2d, hunter: Falcon, seconds: F64) -> Aim? {
   is_diving = replace(edit @was_pressed, false) or @is_pressed
   @idle_seconds = if is_diving or not @arrows.is_empty() { 0.0 } else { @idle_seconds + seconds }
-  if @idle_seconds >= patience_seconds { return none }
+  if not @is_in_use() { return none }
   if @pointer is some(at) { return Aim { at: view.top_left + at * view.size, is_diving } }
 
   // With no arrow held, the falcon keeps to its course.

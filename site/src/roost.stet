@@ -79,6 +79,10 @@ fn if_named_back(named: u32?, entries: [u32?], back: Int) -> u32? {
   if Int(try entry) == back { named } else { none }
 }
 
+pub fn Roost.count_flying(self) -> gpu.Value<u32> { @perches.count(perch => perch is none) }
+
+pub fn Roost.count_roosting(self) -> gpu.Value<u32> { @sitters.count(sitter => sitter is not none) }
+
 // The birds with no perch and the places with a bird on them add up to the whole flock.
 pub proof fn no_bird_is_lost(roost: Roost) {
   require roost.is_in_agreement()
