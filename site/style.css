@@ -31,3 +31,10 @@ canvas { cursor: crosshair; outline: none; }
   .captions { flex-direction: column; }
   .captions dl div { text-align: left; }
 }
+
+.toolbar {
+  position: fixed; inset: auto 0 0.9rem; width: fit-content; margin: 0 auto; padding: 0.25rem;
+  display: flex; gap: 0.15rem; border-radius: 2rem; background: rgb(22 14 28 / 72%);
+}
+.toolbar button { border-radius: 2rem; color: var(--ink); }
+.toolbar button[aria-pressed=true] { background: rgb(255 196 130 / 24%); }

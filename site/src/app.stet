@@ -4,21 +4,28 @@ import gpu
 import graphics
 import router
 import shading { saturate, vec2 }
-import ./picture
+import widgets/shortcuts
+import ./picture { Viewing }
 import ./camera
 import ./captions { Captions }
 import ./census { Census, Tally }
 import ./controls { Controls }
 import ./flock { BirdCount, full_size }
+import ./toolbar { Tool, Toolbar }
 import ./world { World, step_seconds }
 
+const slow_pace = 0.2
+const fade_seconds = 0.8
 const milliseconds_between_counts = 200.0
 
 var screen: HTMLCanvasElement? = none
 var has_gpu: Bool? = none
 var input = Controls()
 var counts = Census { flying: flock_size() }
-var dusk: F32 = 0
+var dusk = starting_dusk()
+var is_slow = false
+var wants_sunset = false
+var wants_new_evening = false
 
 // A slow device can ask for fewer birds, by an address such as /?birds=20000.
 fn flock_size() -> BirdCount {
@@ -45,27 +52,41 @@ task play {
   run while @has_gpu == true and @screen is some(canvas)
 
   var evening = World(flock_size(), dusk: starting_dusk())
-  var last_frame = await Window.next_frame(), unspent = 0.0, next_count = 0.0
+  var last_frame = await Window.next_frame(), unspent = 0.0, next_count = 0.0, light = 1.0
   loop {
+    // A hidden tab gets no frames, so the gap is limited.
     now = await Window.next_frame()
+    seconds = min((now - replace(edit last_frame, now)) / 1000.0, 2.0 * step_seconds)
+    graphics.resize_to_display(canvas)
 
-    // Steps are all the same length. A hidden tab gets no frames, so the gap is limited.
-    unspent += min((now - last_frame) / 1000.0, 3.0 * step_seconds)
-    last_frame = now
-    view = camera.wide_view(F32(canvas.width) / F32(max(canvas.height, 1)))
-    while unspent >= step_seconds {
-      evening.step(@input.next_aim(view, evening.hunter, step_seconds))
-      unspent -= step_seconds
+    // One evening fades to black before the next begins.
+    is_ending = @wants_new_evening or evening.is_over()
+    light = (light + (if is_ending { -seconds } else { seconds }) / fade_seconds).clamp(0.0, 1.0)
+    if is_ending and light == 0.0 {
+      (evening, @wants_new_evening) = (evening.next_evening(), false)
     }
 
+    unspent =
+      catch_up(edit evening, canvas, unspent + seconds * (if @is_slow { slow_pace } else { 1.0 }))
+    picture.draw(canvas, evening, Viewing { lag: F32(step_seconds - unspent), light: F32(light) })
     if now >= next_count {
       next_count = now + milliseconds_between_counts
       report(Tally(evening.starlings), evening.dusk)
     }
-
-    graphics.resize_to_display(canvas)
-    picture.draw(canvas, evening, F32(step_seconds - unspent))
   }
+}
+
+// Takes as many whole steps as fit in this much time, and returns the time that's left.
+fn catch_up(edit evening: World, canvas: HTMLCanvasElement, seconds: F64) -> F64 {
+  if replace(edit @wants_sunset, false) { evening.hurry() }
+  view = camera.wide_view(F32(max(canvas.width, 1)) / F32(max(canvas.height, 1)))
+  var left = seconds
+  while left >= step_seconds {
+    evening.step(@input.next_aim(view, evening.hunter, step_seconds))
+    left -= step_seconds
+  }
+
+  left
 }
 
 // Frames go on being drawn while this waits for the GPU.
@@ -76,23 +97,33 @@ action report(tally: Tally, dusk_then: F32) {
   @dusk = dusk_then
 }
 
-// A key that's let go in another window is never reported.
-task release_keys {
-  loop {
-    await Window.wait_for(["blur"])
-    @input = Controls()
-  }
-}
-
 fn follow(event: PointerEvent) {
   @input.point(vec2(F32(event.x / max(event.width, 1.0)), F32(event.y / max(event.height, 1.0))))
 }
 
+fn use_tool(tool: Tool) {
+  match tool {
+    :slow_motion => @is_slow = not @is_slow
+    :sunset => @wants_sunset = true
+    :new_evening => @wants_new_evening = true
+  }
+}
+
 view Page() {
-  <main class="dark" on.keydown={@input.key_down(event.key)} on.keyup={@input.key_up(event.key)}>
+  var listener = shortcuts.Listener()
+
+  <main
+    class="dark"
+    on.keydown={if @listener.press(event, toolbar.commands()) is some(tool) { use_tool(tool) }}
+  >
     <canvas
       role="img"
-      aria-label="A falcon and a cloud of starlings over a reed bed at sunset"
+      aria-label="A falcon and a cloud of starlings over a reed bed at sunset. The arrow keys fly the falcon, and Space dives."
+      tabindex="0"
+      autofocus
+      on.keydown={@input.key_down(event.key)}
+      on.keyup={@input.key_up(event.key)}
+      on.blur={@input = Controls()}
       on.mount={@screen = element}
       on.pointermove={follow(event)}
       on.pointerdown={
@@ -104,6 +135,7 @@ view Page() {
     ></canvas>
     if @has_gpu == true {
       <Captions counts={@counts} dusk={@dusk} is_playing={@input.is_in_use()}/>
+      <Toolbar is_slow={@is_slow} can_hurry={@dusk < world.sunset} on.use={use_tool(value)}/>
     }
     if @has_gpu == false {
       <p class="notice" role="alert">"This page needs a browser that has WebGPU."</p>

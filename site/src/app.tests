@@ -148,3 +148,38 @@ test "after sunset the birds pour down a funnel, and darken the reeds" {
   expect counts_shown(tab) == [0, 4000, 0] and tab.is_visible("Every bird has found a reed.")
   expect patch(tab, 4.0, 12.0) < bare_reeds * 2 / 3 < patch(tab, 45.0, 14.0)
 }
+
+test "slow motion gives the falcon a fifth of its speed, and the arrow keys fly it" {
+  set_time_limit(15m)
+  tab = open_marsh(address: "/?birds=1000")
+  tab.click("Slow motion")
+  expect tab.attribute("Slow motion", "aria-pressed") == "true"
+
+  tab.key_down("right")
+  play_for(tab, 2500ms)
+  expect brightness(tab, -33.5, -64.0) < 50
+}
+
+test "the sun can be hurried down, and a new evening brings it back" {
+  set_time_limit(15m)
+  tab = open_marsh(address: "/?birds=1000")
+  tab.click("Skip to sunset")
+  play_for(tab, 5s)
+  expect brightness(tab, -42.0, -13.0) < 200 and tab.is_disabled("Skip to sunset")
+
+  tab.press("n")
+  play_for(tab, 2s)
+  expect brightness(tab, -42.0, -13.0) > 235 and tab.is_enabled("Skip to sunset")
+}
+
+test "the evening starts again if the browser takes its GPU away" {
+  set_time_limit(15m)
+  tab = open_marsh(address: "/?birds=1000&dusk=0.9")
+  play_for(tab, 5s)
+  expect counts_shown(tab)[1] > 0
+
+  tab.lose_gpu(missing_for: 1s)
+  play_for(tab, 2500ms)
+  expect counts_shown(tab) == [1000, 0, 0]
+  expect brightness(tab, 50.3, -55.0) > 170  // This is the moon.
+}

@@ -1,5 +1,6 @@
 // The words that lie over the picture.
 import ./census { Census }
+import ./world
 
 pub view Captions(counts: Census, dusk: F32, is_playing: Bool) {
   <header class="captions">
@@ -13,7 +14,7 @@ pub view Captions(counts: Census, dusk: F32, is_playing: Bool) {
       <Count label="in a roll" birds={counts.rolling}/>
     </dl>
   </header>
-  if not is_playing {
+  if not is_playing and dusk < world.sunset {
     <p class="invitation">"You are the falcon. Point to fly, and press to dive."</p>
   }
 }

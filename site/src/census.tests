@@ -1,6 +1,7 @@
 test "the story follows the evening" {
   aloft = Census { flying: 1000 }
   expect aloft.story(0).starts_with("Each bird is watching")
+  expect aloft.story(1).starts_with("It’s too dark")
   expect aloft.story(0.4).starts_with("The birds are tiring")
   expect Census { ..aloft, wary: 700 }.story(0).starts_with("The flock is on edge")
   expect Census { ..aloft, going_down: 50 }.story(0.4).starts_with("The boldest dip")

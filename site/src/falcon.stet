@@ -14,6 +14,9 @@ pub fn Aim.over_marsh(self) -> Aim {
   Aim { ..self, at: @at.max(vec2(-76, -70)).min(vec2(76, 19)) }
 }
 
+// Where the falcon goes when it's too dark to hunt.
+pub const homeward = Aim { at: vec2(300, -250), is_diving: false }
+
 // With nobody flying it, the falcon climbs beside the flock and dives through it now and then.
 // It gives up as the light goes.
 pub fn instinct(time: F32, dusk: F32, prey: Vec2) -> Aim {

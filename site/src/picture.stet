@@ -9,8 +9,15 @@ import ./marsh
 import ./silhouette { Silhouette }
 import ./world { World, step_seconds }
 
-// Frames fall between steps, so this shows the world as it was `lag` seconds before its latest one.
-pub fn draw(canvas: HTMLCanvasElement, evening: World, lag: F32) {
+pub data Viewing {
+  // Frames fall between steps, so they show the world this many seconds before its latest one.
+  lag: F32,
+  // This goes from 1 to 0 as the picture fades out.
+  light: F32,
+}
+
+pub fn draw(canvas: HTMLCanvasElement, evening: World, viewing: Viewing) {
+  lag = viewing.lag
   var frame = Frame(canvas)
   view = camera.wide_view(F32(frame.width) / F32(frame.height))
   blur = view.size.y / F32(frame.height)
@@ -30,7 +37,7 @@ pub fn draw(canvas: HTMLCanvasElement, evening: World, lag: F32) {
     falcon_drawing.draw(edit pass, evening.hunter, 3, sky.time - lag, lag, blur)
   })
 
-  frame.render_to_screen(black, (edit pass) => pass.fill(pixel => develop(scene, pixel)))
+  frame.render_to_screen(black, (edit pass) => pass.fill(pixel => develop(scene, pixel) * viewing.light.powi(2)))
 }
 
 // Darkens the corners, and adds a trace of grain so that the sky shows no bands.

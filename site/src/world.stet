@@ -10,36 +10,62 @@ import ./sky { Sky }
 pub const step_seconds = 1.0 / 30.0
 const evening_seconds = 180.0
 
+// This is long enough for the last birds to land once the falcon has gone.
+const night_seconds = 25.0
+
+// A hurried sun slows down here, a little before any bird is ready to land.
+pub const sunset: F32 = 0.55
+
 // The evening opens this far into the flock's route, where it makes one broad cloud.
 const opening_seconds = 46.0
 
 // `dusk` runs from 0 when the evening begins to 1 at nightfall.
 pub type World {
-  pub readonly time: F64 = opening_seconds,
+  pub readonly time: F64,
   pub readonly dusk: F32 = 0,
   pub readonly stems: gpu.Buffer<Reed>,
   pub readonly starlings: Flock,
   pub readonly hunter: Falcon = Falcon(vec2(-42, -64)),
+  is_hurried: Bool = false,
+  seconds_of_night: F64 = 0.0,
 }
 
-pub fn World.new(bird_count: BirdCount, dusk: F32 = 0) -> World {
+pub fn World.new(bird_count: BirdCount, dusk: F32 = 0, time: F64 = opening_seconds) -> World {
   World {
+    time,
     dusk,
     stems: gpu.Buffer.of(reeds.bed() + reeds.foreground()),
-    starlings: Flock(bird_count, Wheel { time: opening_seconds }),
+    starlings: Flock(bird_count, Wheel { time: F32(time) }),
   }
 }
 
 pub fn World.sky(self) -> Sky { Sky(F32(@time), @dusk) }
 
+// The next evening takes up the flock's route where this one left it, so that no two are alike. The
+// time wraps before it grows too large for a shader.
+pub fn World.next_evening(self) -> World {
+  World(
+    BirdCount(@starlings.birds.size),
+    time: if @time < 3000.0 { @time } else { opening_seconds },
+  )
+}
+
+pub fn World.hurry(edit self) { @is_hurried = true }
+
+pub fn World.is_over(self) -> Bool { @seconds_of_night > night_seconds }
+
 // With no `aim`, the falcon hunts by itself.
 pub fn World.step(edit self, aim: Aim?) {
-  @time += step_seconds
-  @dusk = min(@dusk + F32(step_seconds / evening_seconds), 1)
+  @pass_time()
   wheel = Wheel { time: F32(@time), dusk: @dusk }
-  @hunter.step(
-    (aim else falcon.instinct(F32(@time - opening_seconds), @dusk, wheel.center())).over_marsh(),
-    step_seconds,
-  )
+  chosen = aim else falcon.instinct(F32(@time - opening_seconds), @dusk, wheel.center())
+  @hunter.step(if @dusk < 1 { chosen.over_marsh() } else { falcon.homeward }, step_seconds)
   @starlings.step(wheel, @hunter.threat(), @stems, step_seconds)
+}
+
+fn World.pass_time(edit self) {
+  pace = if @is_hurried and @dusk < sunset { 24.0 } else { 1.0 }
+  @time += step_seconds
+  @dusk = min(@dusk + F32(pace * step_seconds / evening_seconds), 1)
+  if @dusk == 1 { @seconds_of_night += step_seconds }
 }

@@ -104,3 +104,13 @@ test "the falcon flushes birds from the reeds, and they settle again" {
   evening.run(20.0)
   expect evening.roosting_count() == 1500
 }
+
+test "however hard the falcon hunts, it leaves at nightfall, and every bird lands before the end" {
+  set_time_limit(3m)
+  var evening = World(1500, dusk: 0.95)
+  while not evening.is_over() { evening.step(Aim { at: vec2(4, 5), is_diving: true }) }
+  expect evening.hunter.at.x > 200 and evening.roosting_count() == 1500
+
+  next = evening.next_evening()
+  expect next.dusk == 0 and next.roosting_count() == 0 and next.starlings.birds.size == 1500
+}
