@@ -33,7 +33,7 @@ canvas { cursor: crosshair; outline: none; }
 }
 
 .toolbar {
-  position: fixed; inset: auto 0 0.9rem; width: fit-content; margin: 0 auto; padding: 0.25rem;
+  position: fixed; left: 1rem; bottom: 1rem; padding: 0.25rem;
   display: flex; gap: 0.15rem; border-radius: 2rem; background: rgb(22 14 28 / 72%);
 }
 .toolbar button { border-radius: 2rem; color: var(--ink); }

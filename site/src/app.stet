@@ -23,6 +23,7 @@ var has_gpu: Bool? = none
 var input = Controls()
 var counts = Census { flying: flock_size() }
 var dusk = starting_dusk()
+var has_binoculars = true
 var is_slow = false
 var wants_sunset = false
 var wants_new_evening = false
@@ -68,7 +69,12 @@ task play {
 
     unspent =
       catch_up(edit evening, canvas, unspent + seconds * (if @is_slow { slow_pace } else { 1.0 }))
-    picture.draw(canvas, evening, Viewing { lag: F32(step_seconds - unspent), light: F32(light) })
+    picture.draw(canvas, evening, Viewing {
+      lag: F32(step_seconds - unspent),
+      light: F32(light),
+      has_binoculars: @has_binoculars,
+    })
+
     if now >= next_count {
       next_count = now + milliseconds_between_counts
       report(Tally(evening.starlings), evening.dusk)
@@ -103,6 +109,7 @@ fn follow(event: PointerEvent) {
 
 fn use_tool(tool: Tool) {
   match tool {
+    :binoculars => @has_binoculars = not @has_binoculars
     :slow_motion => @is_slow = not @is_slow
     :sunset => @wants_sunset = true
     :new_evening => @wants_new_evening = true
@@ -135,7 +142,12 @@ view Page() {
     ></canvas>
     if @has_gpu == true {
       <Captions counts={@counts} dusk={@dusk} is_playing={@input.is_in_use()}/>
-      <Toolbar is_slow={@is_slow} can_hurry={@dusk < world.sunset} on.use={use_tool(value)}/>
+      <Toolbar
+        has_binoculars={@has_binoculars}
+        is_slow={@is_slow}
+        can_hurry={@dusk < world.sunset}
+        on.use={use_tool(value)}
+      />
     }
     if @has_gpu == false {
       <p class="notice" role="alert">"This page needs a browser that has WebGPU."</p>

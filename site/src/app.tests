@@ -146,7 +146,7 @@ test "after sunset the birds pour down a funnel, and darken the reeds" {
   }
 
   expect counts_shown(tab) == [0, 4000, 0] and tab.is_visible("Every bird has found a reed.")
-  expect patch(tab, 4.0, 12.0) < bare_reeds * 2 / 3 < patch(tab, 45.0, 14.0)
+  expect patch(tab, 4.0, 12.0) < bare_reeds * 2 / 3 < patch(tab, -40.0, 14.0)
 }
 
 test "slow motion gives the falcon a fifth of its speed, and the arrow keys fly it" {
@@ -182,4 +182,26 @@ test "the evening starts again if the browser takes its GPU away" {
   play_for(tab, 2500ms)
   expect counts_shown(tab) == [1000, 0, 0]
   expect brightness(tab, 50.3, -55.0) > 170  // This is the moon.
+}
+
+// The colors around a circle in the binoculars' close-up.
+fn colors_in_close_up(tab: BrowserTab, radius: F64) -> List<TestColor> {
+  List.filled_by(42, k => {
+    angle = F64(k) * 0.15
+    color_at(tab, 62.75 + angle.cos() * radius, 7.75 + angle.sin() * radius)
+  })
+}
+
+test "the binoculars show a green bird, with pale threads to its dark neighbors" {
+  set_time_limit(15m)
+  tab = open_marsh()
+  expect colors_in_close_up(tab, 0.2).any(color => color.g > color.r + 50)
+  expect colors_in_close_up(tab, 2.0).any(color => color.g > 220 and color.b > 200)
+  expect [3.0, 4.0, 5.0, 6.0].any(
+    radius => colors_in_close_up(tab, radius).any(color => color.r + color.g < 90)
+  )
+
+  tab.click("Binoculars")
+  play_for(tab, 50ms)
+  expect colors_in_close_up(tab, 0.2).all(color => color.g < color.r)
 }

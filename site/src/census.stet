@@ -42,7 +42,10 @@ pub fn Tally.read(self) -> Census {
 }
 
 pub fn Census.story(self, dusk: F32) -> Str {
-  if dusk == 1 { return "It’s too dark to hunt. Another evening is on its way." }
+  if dusk == 1 {
+    return "It’s too dark to hunt. Another evening is on its way."
+  }
+
   if @flying == 0 { return "Every bird has found a reed." }
   if @wary * 2 > @flying { return "The flock is on edge, and a wary bird won’t land." }
   if @roosting > @flying * 9 { return "The last few are looking for a place." }

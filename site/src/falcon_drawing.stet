@@ -6,14 +6,15 @@ import ./falcon { Falcon }
 import ./outline
 import ./strokes { Stroke }
 
+const wing_length: F32 = 3
 const slate = rgb(0.012, 0.011, 0.022)
 const sunlit = rgb(1, 0.82, 0.55)
 
 data Pose { at: Vec2, heading: Vec2, tuck: F32, spread: F32 }
 
-// `size` is the length of a wing. A rim of light keeps the falcon in sight against the flock.
-pub fn draw(edit pass: RenderPass, hunter: Falcon, size: F32, time: F32, lag: F32, blur: F32) {
-  strokes.draw(edit pass, gpu.Buffer.of(streak(hunter, size)), blur)
+// A rim of light keeps the falcon in sight against the flock.
+pub fn draw(edit pass: RenderPass, hunter: Falcon, time: F32, lag: F32, blur: F32) {
+  strokes.draw(edit pass, gpu.Buffer.of(streak(hunter)), blur)
 
   // It beats its wings in bursts, and glides between them.
   beat = (1 + sin(time * 21)) * smoothstep(-0.2, 0.4, sin(time * 1.9 - 1))
@@ -27,22 +28,22 @@ pub fn draw(edit pass: RenderPass, hunter: Falcon, size: F32, time: F32, lag: F3
   pass.draw_quads(
     gpu.Buffer.of([pose]),
     :alpha,
-    it => Quad.square(it.at, size * 1.2 + blur * 2),
+    it => Quad.square(it.at, wing_length * 1.2 + blur * 2),
     (pixel, it) => {
-      offset = (pixel.position_2d() - it.at) / size
+      offset = (pixel.position_2d() - it.at) / wing_length
       outside = outline.of_falcon(
         vec2(it.heading.dot(offset), it.heading.cross(offset)),
         it.tuck,
         it.spread,
-      ) * size
+      ) * wing_length
       slate.mix(sunlit, smoothstep(-0.3 * blur, blur, outside))
-        .with_alpha(smoothstep(size * 0.04 + blur, 0, outside))
+        .with_alpha(smoothstep(wing_length * 0.04 + blur, 0, outside))
     },
   )
 }
 
 // The line that a dive leaves in the air.
-fn streak(hunter: Falcon, size: F32) -> List<Stroke> {
+fn streak(hunter: Falcon) -> List<Stroke> {
   var lines = List<Stroke>()
   for k in 1..hunter.trail.size {
     ((from, _), (to, tuck)) = (hunter.trail[k - 1], hunter.trail[k])
@@ -50,7 +51,7 @@ fn streak(hunter: Falcon, size: F32) -> List<Stroke> {
     lines.push(Stroke {
       from,
       to,
-      radius: size * 0.04 * freshness,
+      radius: wing_length * 0.04 * freshness,
       color: sunlit.with_alpha(freshness * tuck * 0.7),
     })
   }

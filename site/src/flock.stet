@@ -26,6 +26,7 @@ const steps_between_rolls = 10
 pub type Flock {
   pub readonly birds: gpu.Buffer<Bird>,
   pub readonly warnings: Alarm,
+  pub readonly nearest: gpu.Buffer<Nearest>,
   pub readonly roosting: Roost,
   // How many times farther apart the birds are than in a flock of full size.
   pub readonly sparseness: F32,
@@ -39,6 +40,7 @@ pub fn Flock.new(count: BirdCount, wheel: Wheel) -> Flock {
   Flock {
     birds: gpu.Buffer.filled_by(count, number => Bird(u32.wrap(number), wheel)),
     warnings: Alarm(count, u32(instants_per_step * steps_between_rolls)),
+    nearest: gpu.Buffer.filled(count, neighbors.alone),
     roosting: Roost(count, reeds.count),
     sparseness,
   }
@@ -50,9 +52,9 @@ pub fn Flock.step(edit self, wheel: Wheel, threat: Threat, stems: gpu.Buffer<Ree
   @sit_or_leave(threat, stems, wheel.time, seconds)
 
   places = gpu.Buffer.filled_by(@birds.size, number => @birds.items()[number].place_in_air())
-  nearest = neighbors.find(places)
-  @pass_warnings(nearest, threat)
-  @fly(places, nearest, wheel, threat, seconds)
+  @nearest = neighbors.find(places)
+  @pass_warnings(threat)
+  @fly(places, wheel, threat, seconds)
 }
 
 fn Flock.take_places(edit self, threat: Threat) {
@@ -74,9 +76,9 @@ fn Flock.sit_or_leave(edit self, threat: Threat, stems: gpu.Buffer<Reed>, time: 
   })
 }
 
-fn Flock.pass_warnings(edit self, nearest: gpu.Buffer<Nearest>, threat: Threat) {
+fn Flock.pass_warnings(edit self, threat: Threat) {
   attention = gpu.Buffer.filled_by(@birds.size, number => Attention {
-    neighbors: nearest.items()[number],
+    neighbors: @nearest.items()[number],
     sees_falcon: @birds.items()[number].place_in_air() is some(at)
       and threat.is_seen_diving_from(at),
   })
@@ -88,20 +90,13 @@ fn Flock.pass_warnings(edit self, nearest: gpu.Buffer<Nearest>, threat: Threat) 
   })
 }
 
-fn Flock.fly(
-  edit self,
-  places: gpu.Buffer<Vec2?>,
-  nearest: gpu.Buffer<Nearest>,
-  wheel: Wheel,
-  threat: Threat,
-  seconds: F32,
-) {
+fn Flock.fly(edit self, places: gpu.Buffer<Vec2?>, wheel: Wheel, threat: Threat, seconds: F32) {
   (nearby, around) = (Crowding(places, fine_cells), Crowding(places, coarse_cells))
   @birds = gpu.Buffer.filled_by(@birds.size, number => {
     var one = @birds.items()[number]
     if one.intent is :roosting { return one }
 
-    company = one.watch(nearest.items()[number], @birds.items(), personal_space * @sparseness)
+    company = one.watch(@nearest.items()[number], @birds.items(), personal_space * @sparseness)
     if landing.loses_nerve(one, wheel.dusk) { one.shy() }
     one.intent = landing.next_intent(one, company, wheel)
     steering = match one.intent {

@@ -10,6 +10,8 @@ pub const nobody = u32.max_value()
 // Birds' numbers, nearest first. It ends with `nobody` if too few birds are flying.
 pub type Nearest = [u32; watched_count]
 
+pub const alone: Nearest = [nobody; watched_count]
+
 // `at` is measured in cells.
 data Entry { at: Vec2, bird: u32 }
 
@@ -27,7 +29,7 @@ pub fn find(places: gpu.Buffer<Vec2?>) -> gpu.Buffer<Nearest> {
   // Searching in the sorted order keeps threads that run together in the same part of memory.
   found = gpu.Buffer.filled_by(places.size, slot => index.nearest_to(index.entries.items()[slot]))
   gpu.Buffer.filled_by(places.size, bird => {
-    if slots.items()[bird] is some(slot) { found.items()[slot] } else { [nobody; watched_count] }
+    if slots.items()[bird] is some(slot) { found.items()[slot] } else { alone }
   })
 }
 
@@ -74,13 +76,13 @@ fn fill_slots(measured: gpu.Buffer<Vec2?>, slots: gpu.Buffer<u32?>) -> gpu.Buffe
 type Search {
   searcher: Entry,
   inside: Vec2,
-  birds: Nearest = [nobody; watched_count],
+  birds: Nearest = alone,
   squares: [F32; watched_count] = [1e30; watched_count],
 }
 
 // Works outward a row at a time, until no row could hold a nearer bird.
 fn Index.nearest_to(self, searcher: Entry) -> Nearest {
-  if searcher.bird == nobody { return [nobody; watched_count] }
+  if searcher.bird == nobody { return alone }
   inside = searcher.at.max(Vec2.zero()).min(Vec2 { x: F32(@cells.columns()), y: F32(@cells.rows) })
   var search = Search { searcher, inside }
 

@@ -1,5 +1,4 @@
 // The reed bed: where each reed stands, where its places are, and how it's drawn.
-import graphics { Fragment }
 import shading {
   Quad, Rgb, Rgba, Vec2, abs, fract, floor, noise, random, rgb, saturate, sin, smoothstep, vec2,
 }
@@ -82,10 +81,10 @@ pub fn Reed.quad(self, time: F32) -> Quad {
   Quad { center: @root + half_stem, across: vec2(@height * 0.13, 0), down: -half_stem }
 }
 
-pub fn Reed.color_at(self, pixel: Fragment, sky: Sky, blur: F32) -> Rgba? {
+pub fn Reed.color_at(self, at: Vec2, sky: Sky, blur: F32) -> Rgba? {
   // These are measured from the stem, as shares of the reed's height.
-  up = 1 - pixel.uv.y
-  aside = (pixel.position_2d().x - @root.x - @bend(sky.time) * up * up) / @height
+  up = (@root.y - at.y) / @height
+  aside = (at.x - @root.x - @bend(sky.time) * up * up) / @height
   edge = blur / @height
 
   stem = saturate((0.005 - up * 0.004 - abs(aside)) / edge + 0.5) * smoothstep(1, 0.9, up)

@@ -3,28 +3,45 @@ import icons { Icon }
 import widgets/shortcuts
 import widgets/tooltips
 
-pub table Tool | label: Str | key: shortcuts.Keys | tip: Str {
-  slow_motion | "Slow motion" | "s" | "Watch a warning spread"
-  sunset | "Skip to sunset" | "t" | "Hurry on to when the birds come down"
-  new_evening | "New evening" | "n" | "Begin again, with the sun up"
+pub table Tool | label: Str       | key: shortcuts.Keys | tip: Str {
+  binoculars   | "Binoculars"     | "b"                 | "Follow one starling and the seven that it watches"
+  slow_motion  | "Slow motion"    | "s"                 | "Watch a warning spread"
+  sunset       | "Skip to sunset" | "t"                 | "Hurry on to when the birds come down"
+  new_evening  | "New evening"    | "n"                 | "Begin again, with the sun up"
 }
 
 pub fn commands() -> List<shortcuts.Command<Tool>> {
   Tool.all.map(tool => shortcuts.Command { id: tool, label: tool.label, keys: tool.key })
 }
 
-pub view Toolbar(is_slow: Bool, can_hurry: Bool, on.use: Tool) {
+pub view Toolbar(has_binoculars: Bool, is_slow: Bool, can_hurry: Bool, on.use: Tool) {
   <footer class="toolbar">
-    <ToolButton tool={:slow_motion} aria-pressed={is_slow} on.click={on.use(:slow_motion)}><Icon name={icons.snail}/></ToolButton>
-    <ToolButton tool={:sunset} disabled={not can_hurry} on.click={on.use(:sunset)}><Icon name={icons.sunset}/></ToolButton>
-    <ToolButton tool={:new_evening} on.click={on.use(:new_evening)}><Icon name={icons.rotate_ccw}/></ToolButton>
+    <ToolButton tool={:binoculars} aria-pressed={has_binoculars} on.click={on.use(:binoculars)}>
+      <Icon name={icons.binoculars}/>
+    </ToolButton>
+    <ToolButton tool={:slow_motion} aria-pressed={is_slow} on.click={on.use(:slow_motion)}>
+      <Icon name={icons.snail}/>
+    </ToolButton>
+    <ToolButton tool={:sunset} disabled={not can_hurry} on.click={on.use(:sunset)}>
+      <Icon name={icons.sunset}/>
+    </ToolButton>
+    <ToolButton tool={:new_evening} on.click={on.use(:new_evening)}>
+      <Icon name={icons.rotate_ccw}/>
+    </ToolButton>
   </footer>
   <tooltips.Tooltips/>
 }
 
 view ToolButton(tool: Tool, children: view(), ...button) {
   // A click leaves the focus on the sky, so that Space still dives.
-  <button class="ghost small" aria-label={tool.label} data-tip={tool.tip} data-tip-keys={tool.key.upper_ascii()} on.mousedown.prevent={} ...>
+  <button
+    class="ghost small"
+    aria-label={tool.label}
+    data-tip={tool.tip}
+    data-tip-keys={tool.key.upper_ascii()}
+    on.mousedown.prevent={}
+    ...
+  >
     children()
     <span class="wide-only">{tool.label}</span>
   </button>

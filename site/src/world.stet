@@ -5,7 +5,6 @@ import ./falcon { Aim, Falcon }
 import ./flock { BirdCount, Flock }
 import ./wheeling { Wheel }
 import ./reeds { Reed }
-import ./sky { Sky }
 
 pub const step_seconds = 1.0 / 30.0
 const evening_seconds = 180.0
@@ -38,8 +37,6 @@ pub fn World.new(bird_count: BirdCount, dusk: F32 = 0, time: F64 = opening_secon
     starlings: Flock(bird_count, Wheel { time: F32(time) }),
   }
 }
-
-pub fn World.sky(self) -> Sky { Sky(F32(@time), @dusk) }
 
 // The next evening takes up the flock's route where this one left it, so that no two are alike. The
 // time wraps before it grows too large for a shader.
