@@ -30,7 +30,12 @@ pub fn render(
   frame.render_to_texture(pixels, pixels, transparent, (edit pass) => {
     pass.camera = Camera2d { top_left: vec2(width, width) / -2, size: vec2(width, width) }
     pass.fill(
-      pixel => marsh.backdrop(sky, pixel.position_2d() + shapes.items()[followed].at, blur * 40)
+      pixel => marsh.backdrop(
+        sky,
+        evening.starlings.thickness,
+        pixel.position_2d() + shapes.items()[followed].at,
+        blur * 40,
+      )
     )
     draw_reeds(edit pass, evening, shapes, sky, blur * 6)
     strokes.draw(edit pass, threads(evening, shapes, width), blur)

@@ -28,6 +28,7 @@ pub type Flock {
   pub readonly warnings: Alarm,
   pub readonly nearest: gpu.Buffer<Nearest>,
   pub readonly roosting: Roost,
+  pub readonly thickness: Crowding,
   // How many times farther apart the birds are than in a flock of full size.
   pub readonly sparseness: F32,
   seed: u32 = 0,
@@ -37,11 +38,13 @@ pub fn Flock.new(count: BirdCount, wheel: Wheel) -> Flock {
   // In a sparser flock each copy of a roll goes farther, so fewer are made in a step.
   sparseness = (full_size / F32(count)).sqrt()
   instants_per_step = (most_instants_per_step / sparseness).ceil().to_int_clamped(1, 100)
+  birds = gpu.Buffer.filled_by(count, number => Bird(u32.wrap(number), wheel))
   Flock {
-    birds: gpu.Buffer.filled_by(count, number => Bird(u32.wrap(number), wheel)),
     warnings: Alarm(count, u32(instants_per_step * steps_between_rolls)),
     nearest: gpu.Buffer.filled(count, neighbors.alone),
     roosting: Roost(count, reeds.count),
+    thickness: Crowding(places_of(birds), fine_cells),
+    birds,
     sparseness,
   }
 }
@@ -51,10 +54,15 @@ pub fn Flock.step(edit self, wheel: Wheel, threat: Threat, stems: gpu.Buffer<Ree
   @take_places(threat)
   @sit_or_leave(threat, stems, wheel.time, seconds)
 
-  places = gpu.Buffer.filled_by(@birds.size, number => @birds.items()[number].place_in_air())
+  places = places_of(@birds)
+  @thickness = Crowding(places, fine_cells)
   @nearest = neighbors.find(places)
   @pass_warnings(threat)
-  @fly(places, wheel, threat, seconds)
+  @fly(Crowding(places, coarse_cells), wheel, threat, seconds)
+}
+
+fn places_of(birds: gpu.Buffer<Bird>) -> gpu.Buffer<Vec2?> {
+  gpu.Buffer.filled_by(birds.size, number => birds.items()[number].place_in_air())
 }
 
 fn Flock.take_places(edit self, threat: Threat) {
@@ -90,8 +98,7 @@ fn Flock.pass_warnings(edit self, threat: Threat) {
   })
 }
 
-fn Flock.fly(edit self, places: gpu.Buffer<Vec2?>, wheel: Wheel, threat: Threat, seconds: F32) {
-  (nearby, around) = (Crowding(places, fine_cells), Crowding(places, coarse_cells))
+fn Flock.fly(edit self, around: Crowding, wheel: Wheel, threat: Threat, seconds: F32) {
   @birds = gpu.Buffer.filled_by(@birds.size, number => {
     var one = @birds.items()[number]
     if one.intent is :roosting { return one }
@@ -102,7 +109,7 @@ fn Flock.fly(edit self, places: gpu.Buffer<Vec2?>, wheel: Wheel, threat: Threat,
     steering = match one.intent {
       :descending => landing.descending(one, company, wheel)
       :searching => landing.searching(one, wheel.time)
-      else => one.flocking(company, nearby.at(one.at), around.at(one.at), wheel)
+      else => one.flocking(company, @thickness.at(one.at), around.at(one.at), wheel)
     }
 
     one.fly(steering + threat.escape_from(one.at), seconds)

@@ -1,13 +1,15 @@
 // The far shore and the open water in front of it. The horizon is at y = 0.
-import shading { Rgb, Vec2, abs, direction, exp, noise, rgb, smoothstep, vec2 }
+import shading { Rgb, Rgba, Vec2, abs, direction, exp, noise, rgb, smoothstep, transparent, vec2 }
+import ./crowding { Crowding }
 import ./reeds
 import ./sky { Sky }
 
 // The water is seen at a low angle, so this much sky is mirrored in each unit of it.
-const foreshortening: F32 = 2.6
+const foreshortening: F32 = 3.6
 
-// Everything that's behind the reeds and the birds. `blur` is the width of a pixel.
-pub fn backdrop(sky: Sky, at: Vec2, blur: F32) -> Rgb {
+// Everything that's behind the reeds and the birds, with the reflection of `flock` in the water.
+// `blur` is the width of a pixel.
+pub fn backdrop(sky: Sky, flock: Crowding, at: Vec2, blur: F32) -> Rgb {
   if at.y <= 0 {
     return sky.color_at(at).mix(shore_color(sky, at), shore_cover(at, blur))
   }
@@ -18,7 +20,7 @@ pub fn backdrop(sky: Sky, at: Vec2, blur: F32) -> Rgb {
   reflection =
     sky.color_at(overhead).mix(shore_color(sky, mirrored), shore_cover(mirrored, 0.3) * 0.85)
   water = reflection * rgb(0.74, 0.72, 0.78) * (1 + ripple * 0.2) + glitter(sky, at, ripple)
-  water * (1 - reeds.shadow(at))
+  water * exp(flock.at(overhead).density * -0.45) * (1 - reeds.shadow(at))
 }
 
 // From -1 to 1. Ripples look finer the farther away they are.
@@ -56,4 +58,13 @@ fn inside_windpump(at: Vec2) -> F32 {
   (along, across) = (max(turned.x, turned.y), min(turned.x, turned.y))
   sails = min(0.06 + smoothstep(0.7, 1, along) * 0.18 - across, 3.2 - along)
   max(tower, sails)
+}
+
+// The mist that rises off the water as the air cools, and drifts in among the reeds.
+pub fn mist(sky: Sky, at: Vec2) -> Rgba {
+  band = smoothstep(-4, 3, at.y) * smoothstep(26, 6, at.y) * smoothstep(0.62, 0.95, sky.dusk)
+  if band == 0 { return transparent }
+  drifted = vec2(at.x - sky.time * 0.9, at.y * 7) * 0.04
+  swirl = noise(drifted) * 0.65 + noise(drifted * 2.6 + vec2(sky.time * 0.05, 0)) * 0.35
+  (sky.colors.middle * 0.9 + 0.06).with_alpha(band * smoothstep(0.25, 0.85, swirl) * 0.55)
 }

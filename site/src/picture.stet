@@ -33,7 +33,7 @@ pub fn draw(canvas: HTMLCanvasElement, evening: World, viewing: Viewing) {
   // A bird can be far smaller than a pixel, and the screen's eight bits would round its shade away.
   scene = frame.render_to_texture(frame.width, frame.height, transparent, (edit pass) => {
     pass.camera = view
-    pass.fill(pixel => marsh.backdrop(sky, pixel.position_2d(), blur))
+    pass.fill(pixel => marsh.backdrop(sky, evening.starlings.thickness, pixel.position_2d(), blur))
     pass.draw_quads(
       evening.stems,
       :alpha,
@@ -41,6 +41,7 @@ pub fn draw(canvas: HTMLCanvasElement, evening: World, viewing: Viewing) {
       (pixel, reed) => reed.color_at(pixel.position_2d(), sky, blur),
     )
     silhouette.draw_specks(edit pass, shapes, evening.starlings.sparseness, blur)
+    pass.fill_with_alpha(:alpha, pixel => marsh.mist(sky, pixel.position_2d()))
     falcon_drawing.draw(edit pass, evening.hunter, sky.time, viewing.lag, blur)
     if close_up is some(texture) { binoculars.draw(edit pass, texture, shapes, blur) }
   })
