@@ -61,7 +61,7 @@ task play {
     graphics.resize_to_display(canvas)
 
     // One evening fades to black before the next begins.
-    is_ending = @wants_new_evening or evening.is_over()
+    is_ending = @wants_new_evening or evening.is_over(@counts.flying)
     light = (light + (if is_ending { -seconds } else { seconds }) / fade_seconds).clamp(0.0, 1.0)
     if is_ending and light == 0.0 {
       (evening, @wants_new_evening) = (evening.next_evening(), false)

@@ -206,9 +206,12 @@ test "the binoculars show a green bird, with pale threads to its dark neighbors"
   expect colors_in_close_up(tab, 0.2).all(color => color.g < color.r)
 }
 
-test "at night, mist lies over the reeds" {
+test "at night, mist lies over the reeds, and then a new evening begins by itself" {
   set_time_limit(15m)
   tab = open_marsh(address: "/?birds=1000&dusk=1")
   expect [-60.0, -40.0, -20.0, 0.0, 20.0].any(x => patch(tab, x, 14.0) > patch(tab, x, 23.5) + 25)
   expect tab.is_visible("It’s too dark to hunt. Another evening is on its way.")
+
+  play_for(tab, 14s)
+  expect brightness(tab, -42.0, -13.0) > 235 and counts_shown(tab)[0] == 1000
 }

@@ -65,7 +65,7 @@ pub fn descending(one: Bird, company: Company, wheel: Wheel) -> Vec2 {
 // A bird skims back and forth over the bed, at a depth of its own, until it finds a free place.
 pub fn searching(one: Bird, time: F32) -> Vec2 {
   goal_y = reeds.far_edge(one.at.x) + reeds.depth * fract(one.quirk * 331 + time * 0.02)
-  speed = 16 + fract(one.quirk * 53) * 16
+  speed = (16 + fract(one.quirk * 53) * 16) * smoothstep(9, 3, abs(goal_y - one.at.y))
   wanted = vec2(skimming_direction(one) * speed, clamp((goal_y - one.at.y) * 3, -20, 20))
   (wanted - one.velocity) * vec2(3, 8)
 }

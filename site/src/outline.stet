@@ -23,6 +23,14 @@ pub fn of_starling(at: Vec2, flap: F32, roll: F32) -> F32 {
   min(min(body, head), wings)
 }
 
+// A starling that's sitting with its feathers fluffed. y runs down.
+pub fn of_sitting_starling(at: Vec2) -> F32 {
+  body = limb(at, vec2(0, 0.05), vec2(0.2, -0.42), 0.34, 0.18)
+  beak = limb(at, vec2(0.3, -0.46), vec2(0.62, -0.42), 0.06, 0.005)
+  tail = limb(at, vec2(-0.1, 0.2), vec2(-0.45, 0.75), 0.2, 0.05)
+  min(body, min(beak, tail))
+}
+
 // A pointed wing whose tip is at y = `reach`.
 fn starling_wing(at: Vec2, reach: F32) -> F32 {
   wrist = vec2(0.12, reach * 0.42)

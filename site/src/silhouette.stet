@@ -10,7 +10,13 @@ import ./world { step_seconds }
 pub const plumage = rgb(0.006, 0.005, 0.014)
 
 // `bank` is 0 in level flight, and 1 at the height of a roll. `flap` is the angle of the wings.
-pub data Silhouette { at: Vec2, heading: Vec2, bank: F32, flap: F32 }
+pub data Silhouette {
+  at: Vec2,
+  heading: Vec2,
+  bank: F32 = 0,
+  flap: F32 = 0,
+  is_sitting: Bool = false,
+}
 
 // Each bird as it was at `time`, which is `lag` seconds before the latest step.
 pub fn of_flock(starlings: Flock, time: F32, lag: F32) -> gpu.Buffer<Silhouette> {
@@ -20,9 +26,8 @@ pub fn of_flock(starlings: Flock, time: F32, lag: F32) -> gpu.Buffer<Silhouette>
     if one.intent is :roosting {
       return Silhouette {
         at,
-        heading: vec2(if number % 2 == 0 { 0.6 } else { -0.6 }, -0.8),
-        bank: 0,
-        flap: 0,
+        heading: vec2(if number % 2 == 0 { 1 } else { -1 }, 0),
+        is_sitting: true,
       }
     }
 
@@ -35,7 +40,13 @@ pub fn of_flock(starlings: Flock, time: F32, lag: F32) -> gpu.Buffer<Silhouette>
 // How much of a spot the bird covers when it's seen close up, where its wing is 1 long.
 pub fn Silhouette.close_cover(self, offset: Vec2, blur: F32) -> F32 {
   on_bird = vec2(@heading.dot(offset), @heading.cross(offset))
-  smoothstep(blur, -blur, outline.of_starling(on_bird, @flap, 0.12 + @bank * 1.4))
+  outside = if @is_sitting {
+    outline.of_sitting_starling(vec2(on_bird.x, offset.y))
+  } else {
+    outline.of_starling(on_bird, @flap, 0.12 + @bank * 1.4)
+  }
+
+  smoothstep(blur, -blur, outside)
 }
 
 // Draws the birds as they look from afar. `blur` is the width of a pixel.

@@ -9,8 +9,10 @@ import ./reeds { Reed }
 pub const step_seconds = 1.0 / 30.0
 const evening_seconds = 180.0
 
-// This is long enough for the last birds to land once the falcon has gone.
-const night_seconds = 25.0
+const night_seconds = 10.0
+
+// By now a flock that was left alone has landed, so with nobody hunting it the light goes quickly.
+const bedtime: F32 = 0.76
 
 // A hurried sun slows down here, a little before any bird is ready to land.
 pub const sunset: F32 = 0.55
@@ -49,19 +51,29 @@ pub fn World.next_evening(self) -> World {
 
 pub fn World.hurry(edit self) { @is_hurried = true }
 
-pub fn World.is_over(self) -> Bool { @seconds_of_night > night_seconds }
+// An evening isn't over while any bird is still flying.
+pub fn World.is_over(self, flying: Int) -> Bool {
+  flying == 0 and @seconds_of_night > night_seconds
+}
 
 // With no `aim`, the falcon hunts by itself.
 pub fn World.step(edit self, aim: Aim?) {
-  @pass_time()
+  @pass_time(aim is none)
   wheel = Wheel { time: F32(@time), dusk: @dusk }
   chosen = aim else falcon.instinct(F32(@time - opening_seconds), @dusk, wheel.center())
   @hunter.step(if @dusk < 1 { chosen.over_marsh() } else { falcon.homeward }, step_seconds)
   @starlings.step(wheel, @hunter.threat(), @stems, step_seconds)
 }
 
-fn World.pass_time(edit self) {
-  pace = if @is_hurried and @dusk < sunset { 24.0 } else { 1.0 }
+fn World.pass_time(edit self, is_left_alone: Bool) {
+  pace = if @is_hurried and @dusk < sunset {
+    24.0
+  } else if is_left_alone and @dusk > bedtime {
+    3.0
+  } else {
+    1.0
+  }
+
   @time += step_seconds
   @dusk = min(@dusk + F32(pace * step_seconds / evening_seconds), 1)
   if @dusk == 1 { @seconds_of_night += step_seconds }

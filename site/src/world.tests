@@ -108,7 +108,9 @@ test "the falcon flushes birds from the reeds, and they settle again" {
 test "however hard the falcon hunts, it leaves at nightfall, and every bird lands before the end" {
   set_time_limit(3m)
   var evening = World(1500, dusk: 0.95)
-  while not evening.is_over() { evening.step(Aim { at: vec2(4, 5), is_diving: true }) }
+  expect not evening.is_over(0)
+  evening.run(34.0, aim: Aim { at: vec2(4, 5), is_diving: true })
+  expect evening.is_over(0) and not evening.is_over(1)
   expect evening.hunter.at.x > 200 and evening.roosting_count() == 1500
 
   next = evening.next_evening()
