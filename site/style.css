@@ -27,7 +27,13 @@ canvas { cursor: crosshair; outline: none; }
   font: italic 1.05rem/1.4 var(--serif); text-align: center;
 }
 
-@media (max-width: 46rem) {
+@media (max-height: 30rem) {
+  .captions { padding: 0.5rem 1rem; zoom: 0.75; }
+  .invitation { font-size: 0.85rem; }
+}
+
+@media (max-width: 46rem) and (orientation: portrait) {
+  .invitation { bottom: 46%; font-size: 0.85rem; }
   .captions { flex-direction: column; }
   .captions dl div { text-align: left; }
 }

@@ -24,7 +24,7 @@ var input = Controls()
 var counts = Census { flying: flock_size() }
 var dusk = starting_dusk()
 var has_binoculars = true
-var is_slow = false
+var is_slow = Window.matches_media("(prefers-reduced-motion: reduce)")
 var wants_sunset = false
 var wants_new_evening = false
 
@@ -58,7 +58,7 @@ task play {
     // A hidden tab gets no frames, so the gap is limited.
     now = await Window.next_frame()
     seconds = min((now - replace(edit last_frame, now)) / 1000.0, 2.0 * step_seconds)
-    graphics.resize_to_display(canvas)
+    graphics.resize_to_display(canvas, most_pixels: 3_000_000)
 
     // One evening fades to black before the next begins.
     is_ending = @wants_new_evening or evening.is_over(@counts.flying)
@@ -138,6 +138,7 @@ view Page() {
         @input.press()
       }
       on.pointerup={@input.release()}
+      on.contextmenu.prevent={}
       on.pointercancel={@input.release()}
     ></canvas>
     if @has_gpu == true {

@@ -67,7 +67,7 @@ test "the sun hangs in an evening sky, over a far shore and water that mirrors i
   (high, low) = (color_at(tab, 70.0, -70.0), color_at(tab, -70.0, -7.0))
   expect high.b > high.r + 30 and low.r > low.b + 60
   expect brightness(tab, -42.0, -13.0) > 235
-  expect brightness(tab, -42.0, 5.0) > brightness(tab, -10.0, 5.0) + 30
+  expect brightness(tab, -42.0, 3.6) > brightness(tab, -10.0, 3.6) + 30
   expect brightness(tab, 47.0, -4.0) < brightness(tab, 54.0, -7.0) - 60
 }
 
@@ -214,4 +214,23 @@ test "at night, mist lies over the reeds, and then a new evening begins by itsel
 
   play_for(tab, 14s)
   expect brightness(tab, -42.0, -13.0) > 235 and counts_shown(tab)[0] == 1000
+}
+
+test "on a phone that asks for less motion, everything fits and starts slow" {
+  set_time_limit(15m)
+  tab = open_blank_tab()
+  tab.add_gpu()
+  tab.resize(360, 700)
+  tab.set_reduced_motion(true)
+  tab.visit("/?birds=1000")
+  play_for(tab, 100ms)
+  expect tab.attribute("Slow motion", "aria-pressed") == "true"
+
+  boxes = tab.bounding_boxes(css("hgroup, dl, .invitation, .toolbar"))
+  expect boxes.size == 4
+  for box in boxes {
+    expect box.x >= 0.0
+      and box.x + box.width <= 360.0
+      and boxes.count(other => other.overlaps(box)) == 1
+  }
 }

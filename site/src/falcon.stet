@@ -32,6 +32,7 @@ pub type Falcon {
   pub readonly tuck: F32 = 0,
   pub readonly trail: List<(Vec2, F32)> = [],
   dive_seconds_left: F32 = 0,
+  turn_rate: F32 = 0,
 }
 
 pub fn Falcon.new(at: Vec2) -> Falcon { Falcon { at } }
@@ -39,6 +40,10 @@ pub fn Falcon.new(at: Vec2) -> Falcon { Falcon { at } }
 pub fn Falcon.is_diving(self) -> Bool { @dive_seconds_left > 0 }
 
 pub fn Falcon.velocity(self) -> Vec2 { @heading * mix(cruising_speed, diving_speed, @tuck) }
+
+pub fn Falcon.heading_before(self, seconds: F32) -> Vec2 {
+  @heading.rotate(direction(-@turn_rate * seconds))
+}
 
 pub fn Falcon.step(edit self, aim: Aim, seconds: F32) {
   // A dive carries on for a moment after it's let go, so one click is enough for a whole one.
@@ -55,8 +60,8 @@ pub fn Falcon.step(edit self, aim: Aim, seconds: F32) {
 fn Falcon.turn_toward(edit self, offset: Vec2, seconds: F32) {
   wanted = @heading.cross(offset).atan2(@heading.dot(offset))
   agility = if @is_diving() { 0.4 + 4.6 * smoothstep(6, 22, offset.length()) } else { 3.2 }
-  turn = clamp(wanted * 6, -agility, agility) * seconds
-  @heading = @heading.rotate(direction(turn)).normalize_or_zero()
+  @turn_rate = clamp(wanted * 6, -agility, agility)
+  @heading = @heading.rotate(direction(@turn_rate * seconds)).normalize_or_zero()
 }
 
 // The falcon as the starlings see it.

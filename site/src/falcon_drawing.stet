@@ -20,7 +20,7 @@ pub fn draw(edit pass: RenderPass, hunter: Falcon, time: F32, lag: F32, blur: F3
   beat = (1 + sin(time * 21)) * smoothstep(-0.2, 0.4, sin(time * 1.9 - 1))
   pose = Pose {
     at: hunter.at - hunter.velocity() * lag,
-    heading: hunter.heading,
+    heading: hunter.heading_before(lag),
     tuck: hunter.tuck,
     spread: 1 - beat * 0.2,
   }

@@ -52,7 +52,8 @@ pub fn Sky.color_at(self, at: Vec2) -> Rgb {
 // The sky with nothing in it.
 pub fn Sky.air(self, at: Vec2) -> Rgb {
   height = max(-at.y, 0)
-  upper = @colors.middle.mix(@colors.zenith, smoothstep(14, 88, height))
+  upper = @colors.middle.mix(@colors.zenith, 1 - exp(-(height / 56).pow(2.6)))
+    * (1 - smoothstep(50, 260, height) * 0.6)
   from_sun = ((at - @sun) * vec2(0.55, 1)).length()
   warmth = exp(-height / 15) * (0.6 + 0.4 * exp(-abs(at.x - @sun.x) / 70))
   upper.mix(@colors.horizon, saturate(warmth * 1.25)) + @colors.glow * (0.55 * exp(-from_sun / 9))
