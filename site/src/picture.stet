@@ -1,30 +1,22 @@
 // Draws the world, from far to near.
 import browser
-import graphics { Fragment, Frame, RenderPass, Texture }
-import shading { Rgb, black, random, transparent }
+import graphics { Fragment, Frame, Texture }
+import shading { Camera2d, Rgb, black, random, transparent }
 import ./binoculars
-import ./camera
 import ./falcon_drawing
 import ./marsh
+import ./playback { Playback }
 import ./silhouette
 import ./sky { Sky }
-import ./world { World }
 
-pub data Viewing {
-  // Frames fall between steps, so they show the world this many seconds before its latest one.
-  lag: F32,
-  // This goes from 1 to 0 as the picture fades out.
-  light: F32,
-  has_binoculars: Bool,
-}
-
-pub fn draw(canvas: HTMLCanvasElement, evening: World, viewing: Viewing) {
+pub fn draw(canvas: HTMLCanvasElement, show: Playback, view: Camera2d, has_binoculars: Bool) {
   var frame = Frame(canvas)
-  view = camera.wide_view(F32(frame.width) / F32(frame.height))
+  evening = show.evening
+  lag = show.lag()
   blur = view.size.y / F32(frame.height)
-  sky = Sky(F32(evening.time) - viewing.lag, evening.dusk)
-  shapes = silhouette.of_flock(evening.starlings, sky.time, viewing.lag)
-  close_up = if viewing.has_binoculars {
+  sky = Sky(F32(evening.time) - lag, evening.dusk)
+  shapes = silhouette.of_flock(evening.starlings, sky.time, lag)
+  close_up = if has_binoculars {
     some(binoculars.render(edit frame, evening, shapes, sky))
   } else {
     none
@@ -42,13 +34,13 @@ pub fn draw(canvas: HTMLCanvasElement, evening: World, viewing: Viewing) {
     )
     silhouette.draw_specks(edit pass, shapes, evening.starlings.sparseness, blur)
     pass.fill_with_alpha(:alpha, pixel => marsh.mist(sky, pixel.position_2d()))
-    falcon_drawing.draw(edit pass, evening.hunter, sky.time, viewing.lag, blur)
+    falcon_drawing.draw(edit pass, evening.hunter, sky.time, lag, blur)
     if close_up is some(texture) { binoculars.draw(edit pass, texture, shapes, blur) }
   })
 
   frame.render_to_screen(
     black,
-    (edit pass) => pass.fill(pixel => develop(scene, pixel) * viewing.light.powi(2)),
+    (edit pass) => pass.fill(pixel => develop(scene, pixel) * F32(show.light).powi(2)),
   )
 }
 
