@@ -106,6 +106,7 @@ test "the falcon flies toward the pointer, and dives when it's pressed" {
 
   tab.pointer_down()
   play_for(tab, 500ms)
+  expect color_at(tab, -24.0, -64.0).r > color_at(tab, -24.0, -66.0).r + 10  // This is its streak.
   expect brightness(tab, -20.5, -64.0) < 50 and brightness(tab, -25.5, -64.0) > 130
 }
 
@@ -149,13 +150,12 @@ test "after sunset the birds pour down a funnel, and darken the reeds" {
   expect patch(tab, 4.0, 12.0) < bare_reeds * 2 / 3 < patch(tab, -40.0, 14.0)
 }
 
-test "slow motion gives the falcon a fifth of its speed, and the arrow keys fly it" {
+test "slow motion gives the falcon a fifth of its speed" {
   set_time_limit(15m)
   tab = open_marsh(address: "/?birds=1000")
   tab.click("Slow motion")
   expect tab.attribute("Slow motion", "aria-pressed") == "true"
 
-  tab.key_down("right")
   play_for(tab, 2500ms)
   expect brightness(tab, -33.5, -64.0) < 50
 }
@@ -201,9 +201,13 @@ test "the binoculars show a green bird, with pale threads to its dark neighbors"
     radius => colors_in_close_up(tab, radius).any(color => color.r + color.g < 90)
   )
 
+  // A ring marks the same bird in the flock.
+  expect strip(tab, 9.5, -29.0, 20).any(level => level > 215)
+
   tab.click("Binoculars")
   play_for(tab, 50ms)
   expect colors_in_close_up(tab, 0.2).all(color => color.g < color.r)
+  expect strip(tab, 9.5, -29.0, 20).all(level => level < 215)
 }
 
 test "at night, mist lies over the reeds, and then a new evening begins by itself" {
@@ -233,4 +237,15 @@ test "on a phone that asks for less motion, everything fits and starts slow" {
       and box.x + box.width <= 360.0
       and boxes.count(other => other.overlaps(box)) == 1
   }
+}
+
+test "the arrow keys and Space dive the falcon into the flock, even after a click on a button" {
+  set_time_limit(15m)
+  tab = open_marsh(address: "/?birds=1000")
+  tab.click("Binoculars")
+  tab.key_down("down")
+  tab.key_down("space")
+  play_for(tab, 1s)
+  expect counts_shown(tab)[2] > 100
+    and tab.is_visible("The flock is on edge, and a wary bird won’t land.")
 }

@@ -116,3 +116,12 @@ test "however hard the falcon hunts, it leaves at nightfall, and every bird land
   next = evening.next_evening()
   expect next.dusk == 0 and next.roosting_count() == 0 and next.starlings.birds.size == 1500
 }
+
+test "the flock parts around a diving falcon" {
+  set_time_limit(3m)
+  var evening = World(5000)
+  evening.hunter = Falcon(vec2(-32, -48))
+  evening.run(1.0, aim: Aim { at: vec2(70, -48), is_diving: true })
+  distances = evening.starlings.birds.items().map(one => (one.at - evening.hunter.at).length())
+  expect distances.count(it => it < 2) < 4 and distances.count(it => it < 8) > 200
+}
