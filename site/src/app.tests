@@ -196,7 +196,7 @@ test "the binoculars show a green bird, with pale threads to its dark neighbors"
   set_time_limit(15m)
   tab = open_marsh()
   expect colors_in_close_up(tab, 0.2).any(color => color.g > color.r + 50)
-  expect colors_in_close_up(tab, 2.0).any(color => color.g > 220 and color.b > 200)
+  expect 0 < colors_in_close_up(tab, 2.0).count(color => color.g > 220 and color.b > 200) < 20
   expect [3.0, 4.0, 5.0, 6.0].any(
     radius => colors_in_close_up(tab, radius).any(color => color.r + color.g < 90)
   )

@@ -14,7 +14,7 @@ const night_seconds = 10.0
 // By now a flock that was left alone has landed, so with nobody hunting it the light goes quickly.
 const bedtime: F32 = 0.76
 
-// A hurried sun slows down here, a little before any bird is ready to land.
+// A hurried sun slows down here, a little before an undisturbed flock lands.
 pub const sunset: F32 = 0.55
 
 // The evening opens this far into the flock's route, where it makes one broad cloud.
