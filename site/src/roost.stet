@@ -92,7 +92,6 @@ pub proof fn no_bird_is_lost(roost: Roost) {
 
   (perches, sitters) = (roost.perches.items(), roost.sitters.items())
   as_many_birds_as_taken_places(perches, sitters, 0, sitters.size)
-  count_same(perches, perch => is_between(perch, 0, sitters.size), perch => perch is not none)
 }
 
 // This counts the birds that believe they're on the reed, whatever its own places say.
@@ -104,7 +103,6 @@ pub proof fn no_reed_is_overloaded(roost: Roost, reed: Size) {
   from = min(reed * places_per_reed, sitters.size)
   to = min(from + places_per_reed, sitters.size)
   as_many_birds_as_taken_places(perches, sitters, from, to)
-  count_same(perches, perch => is_between(perch, from, to), perch => is_on_reed(perch, reed))
 }
 
 spec fn is_on_reed(perch: u32?, reed: Int) -> Bool {
@@ -126,18 +124,4 @@ proof fn as_many_birds_as_taken_places(perches: [u32?], sitters: [u32?], from: I
 
   if from == to { return }
   as_many_birds_as_taken_places(perches, sitters, from, to - 1)
-  if sitters[to - 1] is some(bird) {
-    count_differs_at(
-      perches,
-      bird,
-      perch => is_between(perch, from, to),
-      perch => is_between(perch, from, to - 1),
-    )
-  } else {
-    count_same(
-      perches,
-      perch => is_between(perch, from, to),
-      perch => is_between(perch, from, to - 1),
-    )
-  }
 }
