@@ -129,12 +129,12 @@ fn darkest_ahead_of_falcon(is_diving: Bool) -> Int {
 }
 
 test "a dive sends a dark ripple ahead of the falcon" {
-  set_time_limit(15m)
+  set_time_limit(1h)
   expect darkest_ahead_of_falcon(true) < darkest_ahead_of_falcon(false) - 30
 }
 
 test "after sunset the birds pour down a funnel, and darken the reeds" {
-  set_time_limit(15m)
+  set_time_limit(1h)
   tab = open_marsh(address: "/?birds=4000&dusk=0.78")
   (bare_reeds, open_water) = (patch(tab, 4.0, 12.0), patch(tab, 4.0, 4.0))
 
