@@ -33,8 +33,17 @@ pub type Flock {
   pub readonly sparseness: F32,
   seed: u32 = 0,
 }
+  claim @birds.size == @roosting.perches.size == @warnings.rolls.size == @nearest.size
+
+// There are this many birds, and the roost has a perch for each and agrees with itself. A type's
+// claim can't read a Buffer's items, so each function that makes or steps a flock claims this.
+pub spec fn Flock.accounts_for(self, count: Int) -> Bool {
+  @birds.size == @roosting.perches.size == count and @roosting.is_in_agreement()
+}
 
 pub fn Flock.new(count: BirdCount, wheel: Wheel) -> Flock {
+  claim result.accounts_for(count)
+
   // In a sparser flock each copy of a roll goes farther, so fewer are made in a step.
   sparseness = (full_size / F32(count)).sqrt()
   instants_per_step = (most_instants_per_step / sparseness).ceil().to_int_clamped(1, 100)
@@ -51,6 +60,8 @@ pub fn Flock.new(count: BirdCount, wheel: Wheel) -> Flock {
 
 // `stems` are the reeds, in the order of their numbers.
 pub fn Flock.step(edit self, wheel: Wheel, threat: Threat, stems: gpu.Buffer<Reed>, seconds: F32) {
+  claim @accounts_for(old @birds.size)
+
   @take_places(threat)
   @sit_or_leave(threat, stems, wheel.time, seconds)
 

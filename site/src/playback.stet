@@ -23,6 +23,9 @@ pub fn Playback.new(take evening: World) -> Playback { Playback { evening } }
 pub fn Playback.lag(self) -> F32 { F32(step_seconds - @unspent) }
 
 pub fn Playback.fade(edit self, seconds: F64, edit choices: Choices, flying: Int) {
+  proved require @evening.starlings.roosting.is_in_agreement()
+  claim @evening.starlings.accounts_for(old @evening.starlings.birds.size)
+
   is_ending = choices.wants_new_evening or @evening.is_over(flying)
   @light = (@light + (if is_ending { -seconds } else { seconds }) / fade_seconds).clamp(0.0, 1.0)
   if is_ending and @light == 0.0 {
@@ -38,6 +41,9 @@ pub fn Playback.advance(
   edit input: Controls,
   view: Camera2d,
 ) {
+  proved require @evening.starlings.roosting.is_in_agreement()
+  claim @evening.starlings.accounts_for(old @evening.starlings.birds.size)
+
   if choices.skips_to_sunset { @evening.hurry() }
   @unspent += if choices.is_slow { seconds * slow_pace } else { seconds }
   while @unspent >= step_seconds {

@@ -32,6 +32,8 @@ pub type World {
 }
 
 pub fn World.new(bird_count: BirdCount, dusk: F32 = 0, time: F64 = opening_seconds) -> World {
+  claim result.starlings.accounts_for(bird_count)
+
   World {
     time,
     dusk,
@@ -43,6 +45,8 @@ pub fn World.new(bird_count: BirdCount, dusk: F32 = 0, time: F64 = opening_secon
 // The next evening takes up the flock's route where this one left it, so that no two are alike. The
 // time wraps before it grows too large for a shader.
 pub fn World.next_evening(self) -> World {
+  claim result.starlings.accounts_for(@starlings.birds.size)
+
   World(
     BirdCount(@starlings.birds.size),
     time: if @time < 3000.0 { @time } else { opening_seconds },
@@ -58,6 +62,8 @@ pub fn World.is_over(self, flying: Int) -> Bool {
 
 // With no `aim`, the falcon hunts by itself.
 pub fn World.step(edit self, aim: Aim?) {
+  claim @starlings.accounts_for(old @starlings.birds.size)
+
   @pass_time(aim is none)
   wheel = Wheel { time: F32(@time), dusk: @dusk }
   chosen = aim else falcon.instinct(F32(@time - opening_seconds), @dusk, wheel.center())
