@@ -48,9 +48,12 @@ task find_gpu {
 task play {
   run while @has_gpu == true and @screen is some(canvas)
 
-  var show = Playback(World(flock_size(), dusk: starting_dusk()))
+  bird_count = flock_size()
+  var show = Playback(World(bird_count, dusk: starting_dusk()))
   var last_frame = await Window.next_frame(), next_count = 0.0
   loop {
+    invariant show.evening.starlings.accounts_for(bird_count)
+
     // A hidden tab gets no frames, so the gap is limited.
     now = await Window.next_frame()
     seconds = min((now - replace(edit last_frame, now)) / 1000.0, 2.0 * step_seconds)
@@ -63,17 +66,25 @@ task play {
 
     if now >= next_count {
       next_count = now + milliseconds_between_counts
-      report(Tally(show.evening.starlings), show.evening.dusk)
+      report(Tally(show.evening.starlings), show.evening.dusk, bird_count)
     }
   }
 }
 
 // Frames go on being drawn while this waits for the GPU.
-action report(tally: Tally, dusk_then: F32) {
+action report(tally: Tally, dusk_then: F32, bird_count: BirdCount) {
   skip if running
 
-  @counts = await tally.read()
+  proved require tally.total() == bird_count
+
+  show_counts(await tally.read(), bird_count)
   @dusk = dusk_then
+}
+
+fn show_counts(census: Census, bird_count: BirdCount) {
+  proved require census.flying + census.roosting == bird_count
+
+  @counts = census
 }
 
 fn follow(event: PointerEvent) {

@@ -1,6 +1,7 @@
 // The counts that the page shows, and the story that they tell.
 import gpu
 import ./flock { Flock }
+import ./roost
 
 // The birds that are rolling, wary or going down are all among those that are flying.
 pub data Census {
@@ -21,7 +22,14 @@ pub type Tally {
   going_down: gpu.Value<u32>,
 }
 
+pub spec fn Tally.total(self) -> Int { @flying.get() + @roosting.get() }
+
 pub fn Tally.new(starlings: Flock) -> Tally {
+  proved require starlings.roosting.is_in_agreement()
+  claim result.flying.get() == starlings.roosting.flying()
+  claim result.total() == starlings.birds.size
+
+  proof roost.no_bird_is_lost(starlings.roosting)
   Tally {
     flying: starlings.roosting.count_flying(),
     roosting: starlings.roosting.count_roosting(),
@@ -32,6 +40,8 @@ pub fn Tally.new(starlings: Flock) -> Tally {
 }
 
 pub fn Tally.read(self) -> Census {
+  claim result.flying == @flying.get() and result.flying + result.roosting == @total()
+
   Census {
     flying: await @flying.read(),
     roosting: await @roosting.read(),

@@ -1,6 +1,7 @@
 // Who is sitting where in the reeds. Each bird knows its place and each place knows its bird, and
 // other modules can only change either by `settle`, which keeps the two in agreement.
 import gpu
+import ./counting
 
 // Places are numbered reed by reed, so a place's reed is its number divided by this.
 pub const places_per_reed = 16
@@ -79,16 +80,26 @@ fn if_named_back(named: u32?, entries: [u32?], back: Int) -> u32? {
   if Int(try entry) == back { named } else { none }
 }
 
-pub fn Roost.count_flying(self) -> gpu.Value<u32> { @perches.count(perch => perch is none) }
+pub spec fn Roost.flying(self) -> Int { @perches.items().count(perch => perch is none) }
 
-pub fn Roost.count_roosting(self) -> gpu.Value<u32> { @sitters.count(sitter => sitter is not none) }
+pub spec fn Roost.roosting(self) -> Int { @sitters.items().count(sitter => sitter is not none) }
+
+pub fn Roost.count_flying(self) -> gpu.Value<u32> {
+  claim result.get() == @flying()
+
+  counting.count(@perches, are_empty: true)
+}
+
+pub fn Roost.count_roosting(self) -> gpu.Value<u32> {
+  claim result.get() == @roosting()
+
+  counting.count(@sitters, are_empty: false)
+}
 
 // The birds with no perch and the places with a bird on them add up to the whole flock.
 pub proof fn no_bird_is_lost(roost: Roost) {
   require roost.is_in_agreement()
-  claim roost.perches.items().count(perch => perch is none)
-      + roost.sitters.items().count(sitter => sitter is not none)
-    == roost.perches.size
+  claim roost.flying() + roost.roosting() == roost.perches.size
 
   (perches, sitters) = (roost.perches.items(), roost.sitters.items())
   as_many_birds_as_taken_places(perches, sitters, 0, sitters.size)
