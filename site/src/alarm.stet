@@ -1,6 +1,6 @@
 // How a warning crosses the flock. Time passes here in instants, each of which is as long as a bird
-// takes to react. Other modules can only change an Alarm by `advance`, so its claims cover every
-// roll that is ever made.
+// takes to react. Only `advance` changes an Alarm, so its claims cover every roll that is ever
+// made.
 import gpu
 
 pub const watched_count = 7
@@ -8,6 +8,10 @@ pub const watched_count = 7
 // A bird's latest roll. `age` is 0 in the instant when it begins, and stops once the bird is
 // rested. Each copy of a roll has less `strength` than the roll that it copies, so a warning fades.
 pub data Roll { age: u32, strength: u32 }
+
+pub spec fn Roll.continues(self, earlier: Roll) -> Bool {
+  @age >= earlier.age and @strength == earlier.strength
+}
 
 pub type Rest = u32 where 1 <= it <= 1000
 
@@ -44,12 +48,12 @@ spec fn just_rolled_harder(rolls: [Roll], bird: Int, strength: Int) -> Bool {
 }
 
 // Moves the whole flock on by one instant.
-pub fn Alarm.advance(edit self, attention: gpu.Buffer<Attention>) {
+fn Alarm.advance(edit self, attention: gpu.Buffer<Attention>) {
   require attention.size == @rolls.size
   spec before = old @rolls.items()
   spec seen = attention.items()
 
-  claim @rolls.size == before.size
+  claim @rolls.size == before.size and @rest == old @rest
 
   // A bird rolls only if it sees the falcon, or a neighbor that it watches rolled an instant
   // earlier.
@@ -75,11 +79,48 @@ pub fn Alarm.advance(edit self, attention: gpu.Buffer<Attention>) {
     if before[bird].age < @rest { @rolls.items()[bird].age == before[bird].age + 1 }
   }
 
+  // Unless a bird begins a new roll, its last one only grows older.
+  claim every bird, roll in @rolls.items() { roll.age == 0 or roll.continues(before[bird]) }
+
   @spare.each((bird, edit roll) => {
     roll = next_roll(@rolls.items()[bird], attention.items()[bird], @rolls.items(), @rest)
   })
 
   swap(edit @rolls, edit @spare)
+}
+
+// One of these neighbors made a harder roll, just an instant before this one.
+pub spec fn Roll.copies_one_of(self, neighbors: [u32; watched_count], rolls: [Roll]) -> Bool {
+  any other in neighbors {
+    other < rolls.size and rolls[other].age == @age + 1 and rolls[other].strength > @strength
+  }
+}
+
+// Moves on by several instants, which are too few for any bird to roll twice.
+pub fn Alarm.advance_by(edit self, instants: u32, attention: gpu.Buffer<Attention>) {
+  require attention.size == @rolls.size and instants <= @rest
+  spec before = old @rolls.items()
+  claim @rolls.size == before.size and @rest == old @rest
+  claim @follows_from(before, attention.items(), instants)
+
+  for done in 0..instants {
+    invariant @rolls.size == before.size and @rest == old @rest
+    invariant @follows_from(before, attention.items(), done)
+
+    @advance(attention)
+  }
+}
+
+// Each roll that began in these instants had a cause, and no rested bird ignored the falcon.
+spec fn Alarm.follows_from(self, before: [Roll], seen: [Attention], instants: Int) -> Bool {
+  every bird, roll in @rolls.items() {
+    if roll.age < instants {
+      seen[bird].sees_falcon or roll.copies_one_of(seen[bird].neighbors, @rolls.items())
+    } else {
+      roll.continues(before[bird])
+        and (instants == 0 or before[bird].age < @rest or not seen[bird].sees_falcon)
+    }
+  }
 }
 
 fn next_roll(own: Roll, attention: Attention, rolls: [Roll], rest: Rest) -> Roll {

@@ -2,7 +2,7 @@
 import gpu
 import shading { Vec2, random, saturate, smoothstep }
 import ./airspace { Cells }
-import ./alarm { Alarm, Attention }
+import ./alarm { Alarm, Attention, Roll }
 import ./bird { Bird }
 import ./crowding { Crowding }
 import ./falcon { Threat }
@@ -27,13 +27,20 @@ pub type Flock {
   pub readonly birds: gpu.Buffer<Bird>,
   pub readonly warnings: Alarm,
   pub readonly nearest: gpu.Buffer<Nearest>,
+  // Whether each bird saw the falcon dive in the latest step.
+  sightings: gpu.Buffer<Bool>,
   pub readonly roosting: Roost,
   pub readonly thickness: Crowding,
   // How many times farther apart the birds are than in a flock of full size.
   pub readonly sparseness: F32,
   seed: u32 = 0,
 }
-  claim @birds.size == @roosting.perches.size == @warnings.rolls.size == @nearest.size
+  claim @birds.size
+    == @roosting.perches.size
+    == @warnings.rolls.size
+    == @nearest.size
+    == @sightings.size
+  claim @birds.size <= full_size and @warnings.rest >= steps_between_rolls
 
 // There are this many birds, and the roost has a perch for each and agrees with itself. A type's
 // claim can't read a Buffer's items, so each function that makes or steps a flock claims this.
@@ -51,6 +58,7 @@ pub fn Flock.new(count: BirdCount, wheel: Wheel) -> Flock {
   Flock {
     warnings: Alarm(count, u32(instants_per_step * steps_between_rolls)),
     nearest: gpu.Buffer.filled(count, neighbors.alone),
+    sightings: gpu.Buffer.filled(count, false),
     roosting: Roost(count, reeds.count),
     thickness: Crowding(places_of(birds), fine_cells),
     birds,
@@ -61,6 +69,10 @@ pub fn Flock.new(count: BirdCount, wheel: Wheel) -> Flock {
 // `stems` are the reeds, in the order of their numbers.
 pub fn Flock.step(edit self, wheel: Wheel, threat: Threat, stems: gpu.Buffer<Reed>, seconds: F32) {
   claim @accounts_for(old @birds.size)
+  claim @rolled_by_the_rules(old @warnings.rolls.items())
+
+  // The neighbors that a bird copies are those that were found for it in this step.
+  claim last neighbors.find returned found and identical(found, @nearest)
 
   @take_places(threat)
   @sit_or_leave(threat, stems, wheel.time, seconds)
@@ -68,7 +80,11 @@ pub fn Flock.step(edit self, wheel: Wheel, threat: Threat, stems: gpu.Buffer<Ree
   places = places_of(@birds)
   @thickness = Crowding(places, fine_cells)
   @nearest = neighbors.find(places)
-  @pass_warnings(threat)
+  @sightings = gpu.Buffer.filled_by(places.size, number => {
+    places.items()[number] is some(at) and threat.is_seen_diving_from(at)
+  })
+
+  @pass_warnings()
   @fly(Crowding(places, coarse_cells), wheel, threat, seconds)
 }
 
@@ -95,15 +111,39 @@ fn Flock.sit_or_leave(edit self, threat: Threat, stems: gpu.Buffer<Reed>, time: 
   })
 }
 
-fn Flock.pass_warnings(edit self, threat: Threat) {
-  attention = gpu.Buffer.filled_by(@birds.size, number => Attention {
-    neighbors: @nearest.items()[number],
-    sees_falcon: @birds.items()[number].place_in_air() is some(at)
-      and threat.is_seen_diving_from(at),
+fn Flock.instants_per_step(self) -> u32 { @warnings.rest / steps_between_rolls }
+
+// A bird that began a roll in this step is in the air, and either saw the falcon or copied one of
+// its nearest. A rested bird in the air that saw the falcon did begin one.
+spec fn Flock.rolled_by_the_rules(self, before: [Roll]) -> Bool {
+  rolls = @warnings.rolls.items()
+  every number, roll in rolls {
+    is_flying = @roosting.perches.items()[number] is none
+    saw_falcon = @sightings.items()[number]
+    if roll.age < @instants_per_step() {
+      is_flying and (saw_falcon or roll.copies_one_of(@nearest.items()[number], rolls))
+    } else {
+      roll.continues(before[number])
+        and not (is_flying and saw_falcon and before[number].age >= @warnings.rest)
+    }
+  }
+}
+
+fn Flock.pass_warnings(edit self) {
+  claim @rolled_by_the_rules(old @warnings.rolls.items())
+  claim identical(self, Flock { ..old self, warnings: @warnings, birds: @birds })
+
+  // A proof can't follow a GPU's loop that has floats in it, so this one doesn't read the birds.
+  attention = gpu.Buffer.filled_by(@nearest.size, number => {
+    if @roosting.perches.items()[number] is not none {
+      return Attention { neighbors: neighbors.alone, sees_falcon: false }
+    }
+
+    Attention { neighbors: @nearest.items()[number], sees_falcon: @sightings.items()[number] }
   })
 
-  instants = @warnings.rest / steps_between_rolls
-  for _ in 0..instants { @warnings.advance(attention) }
+  instants = @instants_per_step()
+  @warnings.advance_by(instants, attention)
   @birds.each((number, edit one) => {
     if @warnings.rolls.items()[number].age < instants { one.feel_roll() }
   })
