@@ -40,7 +40,9 @@ pub type Flock {
     == @warnings.rolls.size
     == @nearest.size
     == @sightings.size
-  claim @birds.size <= full_size and @warnings.rest >= steps_between_rolls
+  // The roost's places are those on the bed's reeds, and are enough for the largest flock.
+  claim @birds.size <= full_size <= @roosting.place_count() == reeds.count * places_per_reed
+  claim @warnings.rest >= steps_between_rolls
 
 // There are this many birds, and the roost has a perch for each and agrees with itself. A type's
 // claim can't read a Buffer's items, so each function that makes or steps a flock claims this.

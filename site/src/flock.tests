@@ -116,3 +116,21 @@ test "a sitting bird doesn't roll, watch or get watched, however close the dive"
 
   expect rolls > 500 and sat_tight > 20
 }
+
+// It's proved that there are enough places, and this shows that the birds can get to them. To be
+// quick, it leaves out neighbors and warnings.
+test "a full flock finds places in the reeds" {
+  set_time_limit(10m)
+  var wheel = Wheel { time: 46, dusk: 1 }
+  var flock = Flock(full_size, wheel)
+  (stems, around) = (gpu.Buffer.of(reeds.bed()), Crowding(places_of(flock.birds), coarse_cells))
+  while flock.roosting.count_flying().get() > 0 {
+    expect wheel.time < 46 + 30
+    wheel.time += step_seconds
+    flock.take_places(far_falcon)
+    flock.sit_or_leave(far_falcon, stems, wheel.time, step_seconds)
+    flock.fly(around, wheel, far_falcon, step_seconds)
+  }
+
+  expect flock.birds.items().count(one => one.intent is :roosting) == 100_000
+}

@@ -23,8 +23,11 @@ pub spec fn Roost.is_in_agreement(self) -> Bool {
     and is_named_back(@sitters.items(), @perches.items())
 }
 
+pub spec fn Roost.place_count(self) -> Int { @sitters.size }
+
 pub fn Roost.new(bird_count: u32, reed_count: u16) -> Roost {
   claim result.perches.size == bird_count and result.is_in_agreement()
+  claim result.place_count() == reed_count * places_per_reed
   claim every perch in result.perches.items() { perch is none }
 
   vacant: u32? = none
@@ -41,6 +44,7 @@ pub fn Roost.settle(edit self, wishes: gpu.Buffer<u32?>) {
   spec before = old @perches.items()
 
   claim @perches.size == before.size and @is_in_agreement()
+  claim @place_count() == old @place_count()
 
   // No bird is put where it didn't ask to be, or pushed off a place that it wants to keep.
   claim every bird, perch in @perches.items() { perch is none or perch == wishes.items()[bird] }
