@@ -12,3 +12,10 @@ test "a bird only drops onto a reed that's close to it" {
 
   expect reached.size == count
 }
+
+test "a reed's 16 places are one above another on its stem" {
+  reed = bed()[each(0, 5000, count - 1)]
+  heights = List.filled_by(16, k => reed.root.y - reed.perch(u32(32 + k), 0).y)
+  expect heights[0] > 0 and heights[15] < reed.height
+  for k in 1..16 { expect heights[k] > heights[k - 1] + 0.05 }
+}

@@ -82,6 +82,17 @@ test "left alone, the flock feints, holds off until sunset, and then all lands i
   expect roosting.count(count => 150 < count < 1350) < 25
 }
 
+test "each bird comes to rest on the very place that the roost has for it" {
+  set_time_limit(3m)
+  var evening = World(1000, dusk: 0.78)
+  evening.run(15.0)
+  standing = reeds.bed()
+  for number, one in evening.starlings.birds.items() {
+    expect evening.starlings.roosting.perches.items()[number] is some(place)
+      and (one.at - standing[place / 16].perch(place, F32(evening.time))).length() < 0.1
+  }
+}
+
 test "a dive puts tired birds off landing" {
   set_time_limit(3m)
   var calm = World(1500, dusk: 0.66), harried = World(1500, dusk: 0.66)
