@@ -18,3 +18,15 @@ test "a fresh bird or a wary one stays up, whatever its neighbors do" {
   expect intent_at(0.05, over_reeds, 7) == :wheeling
   expect intent_at(1, Bird { ..over_reeds, wary_seconds: 1 }, 7) == :wheeling
 }
+
+fn calm_after_rolls(count: Int) -> Bird {
+  var one = over_reeds
+  for _ in 0..count { one.feel_roll() }
+  Bird { ..one, wary_seconds: 0 }
+}
+
+test "a bird that has rolled a lot goes down sooner, but never early in the evening" {
+  expect intent_at(0.72, calm_after_rolls(0), 0) == :wheeling
+  expect intent_at(0.72, calm_after_rolls(200), 0) == :descending
+  expect intent_at(0.5, calm_after_rolls(5000), 0) == :wheeling
+}
