@@ -13,9 +13,11 @@ fn plain_distances(places: [Vec2?], bird: Int) -> List<F32> {
   distances
 }
 
-fn expect_nearest(places: List<Vec2?>) {
+// Checks one bird in each `stride`.
+fn expect_nearest(places: List<Vec2?>, stride: Int = 1) {
   found = find(gpu.Buffer.of(places))
   for bird, nearest in found.items() {
+    if bird % stride != 0 { continue }
     (others, distances) = (nearest.filter(other => other != nobody), plain_distances(places, bird))
     expect Set.of(others).size == others.size == distances.size and not others.has(u32(bird))
     for k, other in others {
@@ -35,6 +37,19 @@ test "so do birds in a dense flock with stragglers" {
   expect_nearest(List.filled_by(700, k => {
     some(shading.direction(F32(k)) * (random(k).powi(6) * 170 + random(-k) * 8) + vec2(9, -40))
   }))
+}
+
+test "so do birds in a flock of full size" {
+  set_time_limit(5m)
+  places = List.filled_by(100_000, k => {
+    if k % 10 == 3 {
+      none
+    } else {
+      some(shading.direction(F32(k)) * (random(k) * 30) + vec2(9, -40))
+    }
+  })
+
+  expect_nearest(places, stride: 3001)
 }
 
 test "of birds that are equally near, those with the lowest numbers are watched" {
