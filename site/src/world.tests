@@ -136,3 +136,8 @@ test "the flock parts around a diving falcon" {
   distances = evening.starlings.birds.items().map(one => (one.at - evening.hunter.at).length())
   expect distances.count(it => it < 2) < 4 and distances.count(it => it < 8) > 200
 }
+
+test "each evening takes up the time where the last left it, until that has grown large" {
+  expect World(1000, time: 500.0).next_evening().time == 500.0
+  expect World(1000, time: 3100.0).next_evening().time == opening_seconds
+}
