@@ -6,6 +6,7 @@ const instants_in_step = 2
 const rest = 20
 const full_strength = 80
 
+const start_time: F32 = 46
 const step_seconds: F32 = 1.0 / 30.0
 const far_falcon = Threat { at: vec2(300, -250), heading: vec2(1, 0), tuck: 0, is_diving: false }
 
@@ -13,7 +14,7 @@ const far_falcon = Threat { at: vec2(300, -250), heading: vec2(1, 0), tuck: 0, i
 type Scene { flock: Flock, wheel: Wheel, stems: gpu.Buffer<Reed> }
 
 fn Scene.new(dusk: F32) -> Scene {
-  wheel = Wheel { time: 46, dusk }
+  wheel = Wheel { time: start_time, dusk }
   Scene { flock: Flock(1300, wheel), wheel, stems: gpu.Buffer.of(reeds.bed()) }
 }
 
@@ -105,7 +106,11 @@ test "birds copy only the neighbors that they have now, and each roll tires them
 test "a sitting bird doesn't roll, watch or get watched, however close the dive" {
   set_time_limit(3m)
   var scene = Scene(0.78), rolls = 0, sat_tight = 0
-  while scene.flock.roosting.count_roosting().get() < 400 { scene.step(far_falcon) }
+  while scene.flock.roosting.count_roosting().get() < 400 {
+    expect scene.wheel.time < start_time + 30
+    scene.step(far_falcon)
+  }
+
   for tick in 0..40 {
     threat = diving_at(F32(tick) - 15, 4)
     rolls += scene.checked_step(threat)
@@ -121,11 +126,11 @@ test "a sitting bird doesn't roll, watch or get watched, however close the dive"
 // quick, it leaves out neighbors and warnings.
 test "a full flock finds places in the reeds" {
   set_time_limit(10m)
-  var wheel = Wheel { time: 46, dusk: 1 }
+  var wheel = Wheel { time: start_time, dusk: 1 }
   var flock = Flock(full_size, wheel)
   (stems, around) = (gpu.Buffer.of(reeds.bed()), Crowding(places_of(flock.birds), coarse_cells))
   while flock.roosting.count_flying().get() > 0 {
-    expect wheel.time < 46 + 30
+    expect wheel.time < start_time + 30
     wheel.time += step_seconds
     flock.take_places(far_falcon)
     flock.sit_or_leave(far_falcon, stems, wheel.time, step_seconds)
