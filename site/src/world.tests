@@ -36,6 +36,13 @@ test "a falcon that only cruises through the flock makes nobody roll" {
   expect has_met
 }
 
+test "birds see a dive in the step when it begins" {
+  var evening = World(1000)
+  evening.hunter = Falcon(evening.starlings.birds.items()[0].at)
+  evening.step(Aim { at: vec2(70, -45), is_diving: true })
+  expect evening.starlings.warnings.rolls.items()[0].age == 0
+}
+
 test "a dive's warning starts beside the falcon, and then outruns it" {
   set_time_limit(5m)
   var evening = World(each(2000, flock.full_size))
