@@ -1,4 +1,5 @@
 import ./helpers { busy_flock, is_mid_roll }
+import ./world { World }
 
 test "the story follows the evening" {
   aloft = Census { flying: 1000 }
@@ -22,4 +23,10 @@ test "a tally counts what the birds are doing" {
   expect tally.rolling.get() == aloft.count(one => is_mid_roll(starlings, one.number)) > 20
   expect tally.wary.get() == aloft.count(one => one.wary_seconds > 0) > 20
   expect tally.going_down.get() == aloft.count(one => one.intent is not :wheeling) > 20
+}
+
+test "birds are counted as going down from when they start" {
+  var evening = World(1000, dusk: 1)
+  evening.step(none)
+  expect Tally(evening.starlings).going_down.get() == 1000
 }
