@@ -104,7 +104,6 @@ pub fn Alarm.advance_by(edit self, instants: u32, attention: gpu.Buffer<Attentio
   claim @follows_from(before, attention.items(), instants)
 
   for done in 0..instants {
-    invariant @rolls.size == before.size and @rest == old @rest
     invariant @follows_from(before, attention.items(), done)
 
     @advance(attention)

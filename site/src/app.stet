@@ -52,6 +52,7 @@ task play {
   var show = Playback(World(bird_count, dusk: starting_dusk()))
   var last_frame = await Window.next_frame(), next_count = 0.0
   loop {
+    // This holds from frame to frame, and from one evening to the next.
     invariant show.evening.starlings.accounts_for(bird_count)
 
     // A hidden tab gets no frames, so the gap is limited.

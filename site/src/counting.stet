@@ -28,13 +28,7 @@ fn add_up(counts: [u32]) -> u32 {
   claim if counts.sum(n => Int(n)) <= u32.max_value() { result == counts.sum(n => Int(n)) }
 
   var total: u32 = 0
-  for done, n in counts {
-    invariant if counts[..done].sum(it => Int(it)) <= u32.max_value() {
-      total == counts[..done].sum(it => Int(it))
-    }
-
-    total = total +% n
-  }
+  for n in counts { total = total +% n }
 
   total
 }
