@@ -25,27 +25,48 @@ evening, on a scale from 0 to 1. If the device asks for reduced motion, the page
 
 ## The rules
 
-These are proved of the loops that run on the GPU, for a flock of any size. The proofs trust the
-browser and its GPU to run those loops as written.
+The rules in bold are proved, for any flock that the page can start. The proofs trust the browser and
+its GPU to run the loops as written. They can't follow a GPU loop that has floats in it, so anything
+that depends on a `Bird`, or on where it is, is only tested.
 
-- **A bird rolls only if it sees the falcon, or a neighbor that it watches began a roll in the
-  instant before.** It never begins in the same instant as the neighbor that it copies, and its roll
-  is weaker than that one. A rested bird never ignores the falcon, or a warning that's strong enough
-  to pass on. These are in [alarm.stet](site/src/alarm.stet).
-- **Flying and roosting birds always total the starting number.**
-- **No reed holds more birds than its 16 places,** and no two birds share a place. No bird is put
-  where it didn't ask to be, or pushed off a place that it wants to keep. These and the total are in
-  [roost.stet](site/src/roost.stet).
+**A bird begins a roll only if it has no perch, and either it saw the falcon in that step, or one of
+the neighbors that were found for it in that step began a harder roll just one instant earlier. A
+rested bird that's flying and sees the falcon does roll.** These are claims of `Flock.step`, in
+[flock.stet](site/src/flock.stet).
 
-These are only tested, mostly on smaller flocks:
+- [alarm.stet](site/src/alarm.stet) also proves, of each instant, that a rested bird never ignores a
+  warning that's strong enough to pass on. That the flock hands it every warning is only tested.
+- Who is watched, and who sees the falcon, are only tested. A flying bird watches the seven nearest
+  that are flying, nobody watches a sitting bird, and only a dive that's close by is seen.
+  [flock.tests](site/src/flock.tests) checks each step of a hunt against a plain model.
+- It's only tested that a warning outruns the falcon, and that a roll tires a bird and makes it wary.
 
-- The birds that each one watches are its seven nearest, and only a dive that's close by counts as
-  seeing the falcon.
-- A warning outruns the falcon.
-- A free place goes to one of the birds that ask for it. Tired birds follow sooner than they lead,
-  and in the end every bird lands, on the reed that the roost has for it.
-- The page shows the right counts, and draws the sky, reeds, flock, ripples, falcon, funnel, roost,
-  mist and close-up.
+**Flying and roosting birds always total the starting number,** through every step and each new
+evening. So do the two counts that the page reads from the GPU, and its count of flying birds is the
+number that have no perch. The proof runs from [roost.stet](site/src/roost.stet), through the flock,
+the world and the census, to `show_counts` in [app.stet](site/src/app.stet).
+
+- It's only tested that the captions print those counts, that they start right before the first
+  reading, and that the other counts are right.
+
+**No reed holds more birds than its 16 places, and no two birds share a place. No bird is put where it
+didn't ask to be, or pushed off a place that it asks to keep.** These are in
+[roost.stet](site/src/roost.stet), and are about the roost's record of who sits where.
+
+- It's only tested that the birds do as that record says: each one sits just when it has a place,
+  comes to rest on that very spot, and is drawn there.
+- What a bird asks for is only tested, and so is that a free place goes to one of those that ask.
+
+**The bed has places for a full flock.** This is a claim of the type `Flock`.
+
+- That every bird finds one is only tested: in a whole evening with 1,500 birds, and with all 100,000
+  in a landing that leaves out neighbors and warnings to save time.
+- It's only tested that tired birds follow sooner than they lead, and that a new evening doesn't
+  begin by itself until the last bird is down.
+
+Tests also check that the page draws the sky, reeds, flock, ripples, falcon, funnel, roost, mist and
+close-up. Some indexes, sums and `require` lines are checked at run time, and `stet check -v` lists
+them. It isn't proved that the page never panics.
 
 It has only been run on a software GPU, so its frame rate on a real one hasn't been measured.
 
@@ -63,4 +84,4 @@ The page uses Stet's look, icons, tooltips and shortcuts. The flying keys have h
 because a shortcut reports a press and not how long a key is held.
 
     stet prove --thorough
-    stet test --thorough --scripts    # takes some minutes, since it draws in software
+    stet test --thorough --scripts    # takes ten minutes or so, since it draws in software
