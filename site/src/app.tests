@@ -249,3 +249,25 @@ test "the arrow keys and Space dive the falcon into the flock, even after a clic
   expect counts_shown(tab)[2] > 100
     and tab.is_visible("The flock is on edge, and a wary bird won’t land.")
 }
+
+// Presses and lets go at a point of the toolbar, whether or not there's a button that works there.
+fn click_toolbar_at(tab: BrowserTab, x: F64) {
+  tab.point_at(css(".toolbar"), x, 18.0)
+  tab.pointer_down()
+  tab.pointer_up()
+}
+
+fn left_edge_of(tab: BrowserTab, label: Str) -> F64 {
+  tab.bounding_box(label).x - tab.bounding_box(css(".toolbar")).x
+}
+
+test "the keys still fly the falcon after a click on a button that's disabled" {
+  set_time_limit(15m)
+  tab = open_marsh(address: "/?birds=1000&dusk=0.56")
+  expect tab.is_disabled("Skip to sunset")
+  click_toolbar_at(tab, left_edge_of(tab, "Skip to sunset") + 10.0)
+  tab.key_down("down")
+  tab.key_down("space")
+  play_for(tab, 1s)
+  expect counts_shown(tab)[2] > 100
+}
