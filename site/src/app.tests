@@ -271,3 +271,26 @@ test "the keys still fly the falcon after a click on a button that's disabled" {
   play_for(tab, 1s)
   expect counts_shown(tab)[2] > 100
 }
+
+// The invitation goes away once the viewer has the falcon.
+test "the arrows fly the falcon wherever the focus is, and Space presses a button that has it" {
+  set_time_limit(30m)
+  tab = open_marsh(address: "/?birds=1000")
+  tab.set_gpu_drawing(false)
+  tabs_past_sky = each(0..=Tool.all.size)
+  if tabs_past_sky == 0 { click_toolbar_at(tab, 2.0) }
+  for _ in 0..tabs_past_sky { tab.press("tab") }
+  expect not tab.is_focused(css("canvas"))
+
+  if tabs_past_sky > 0 {
+    expect tab.is_focused(Tool.all[tabs_past_sky - 1].label)
+    tab.press("space")
+    wait(250ms)
+    expect tab.attribute("Binoculars", "aria-pressed") == "{tabs_past_sky != 1}"
+  }
+
+  expect tab.is_visible(invitation)
+  tab.key_down("left")
+  wait(250ms)
+  expect not tab.is_visible(invitation)
+}
