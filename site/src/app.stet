@@ -45,6 +45,14 @@ task find_gpu {
   }
 }
 
+// A key that's let go in another window is never reported.
+task let_go_on_leaving {
+  loop {
+    await Window.wait_for(["blur"])
+    @input = Controls()
+  }
+}
+
 task play {
   run while @has_gpu == true and @screen is some(canvas)
 
@@ -106,16 +114,17 @@ view Page() {
 
   <main
     class="dark"
-    on.keydown={if @listener.press(event, toolbar.commands()) is some(tool) { use_tool(tool) }}
+    on.keydown={
+      @input.key_down(event.key)
+      if @listener.press(event, toolbar.commands()) is some(tool) { use_tool(tool) }
+    }
+    on.keyup={@input.key_up(event.key)}
   >
     <canvas
       role="img"
       aria-label="A falcon and a cloud of starlings over a reed bed at sunset. The arrow keys fly the falcon, and Space dives."
       tabindex="0"
       autofocus
-      on.keydown={@input.key_down(event.key)}
-      on.keyup={@input.key_up(event.key)}
-      on.blur={@input = Controls()}
       on.mount={@screen = element}
       on.pointermove={follow(event)}
       on.pointerdown={

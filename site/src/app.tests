@@ -294,3 +294,16 @@ test "the arrows fly the falcon wherever the focus is, and Space presses a butto
   wait(250ms)
   expect not tab.is_visible(invitation)
 }
+
+test "a key that's held as the viewer leaves the tab is let go" {
+  set_time_limit(15m)
+  tab = open_marsh(address: "/?birds=1000")
+  tab.key_down("space")
+  play_for(tab, 100ms)
+  expect not tab.is_visible(invitation)
+
+  tab.hide()
+  tab.show()
+  play_for(tab, 100ms)
+  expect tab.is_visible(invitation)
+}

@@ -15,7 +15,8 @@ pub fn commands() -> List<shortcuts.Command<Tool>> {
 }
 
 pub view Toolbar(has_binoculars: Bool, is_slow: Bool, can_hurry: Bool, on.use: Tool) {
-  <footer class="toolbar">
+  // Space presses the button that has the focus, so the falcon mustn't hear it.
+  <footer class="toolbar" on.keydown={if event.key == " " { event.stop_propagation() }}>
     <ToolButton tool={:binoculars} aria-pressed={has_binoculars} on.click={on.use(:binoculars)}>
       <Icon name={icons.binoculars}/>
     </ToolButton>
