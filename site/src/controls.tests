@@ -1,3 +1,5 @@
+import ./camera
+
 fn Controls.aim_after(edit self, seconds: F64) -> Aim? {
   @next_aim(
     Camera2d { top_left: vec2(-80, -75), size: vec2(160, 100) },
@@ -29,4 +31,52 @@ test "the arrows take over from the pointer, and Space dives" {
   expect controls.aim_after(60.0) == Aim { at: vec2(8, -50), is_diving: true }
   for key in ["ArrowUp", " "] { controls.key_up(key) }
   expect controls.aim_after(0.1) == Aim { at: vec2(8, -30), is_diving: false }
+}
+
+const step = 1.0 / 30.0
+
+// Anything from a tall sliver to a wide one.
+data Shape { width: u8, height: u8 }
+
+fn Shape.view(self) -> Camera2d { camera.wide_view((F32(@width) + 50) / (F32(@height) + 50)) }
+
+data Spot { across: u8, down: u8 }
+
+fn Spot.in_window(self) -> Vec2 { vec2(F32(@across), F32(@down)) / 255 }
+
+fn Controls.fly(edit self, edit hunter: Falcon, view: Camera2d) {
+  if @next_aim(view, hunter, step) is some(aim) { hunter.step(aim.over_marsh(), step) }
+}
+
+test "the falcon comes to wherever the pointer is, in any window" (shape: Shape, spot: Spot) {
+  view = shape.view()
+  var controls = Controls(), hunter = Falcon(vec2(-42, -64))
+  for _ in 0..1800 {
+    controls.point(spot.in_window())
+    controls.fly(edit hunter, view)
+  }
+
+  expect (hunter.at - (view.top_left + spot.in_window() * view.size)).length() < 18
+}
+
+data Move { pointer: Spot?, arrows: List<Arrow>, is_diving: Bool, steps: u8 }
+
+test "the falcon is never out of the picture for long, in any window" (
+  shape: Shape,
+  moves: List<Move>,
+) {
+  view = shape.view()
+  var hunter = Falcon(vec2(-42, -64)), steps_unseen = 0
+  for move in moves {
+    var controls = Controls { idle_seconds: 0.0 }
+    if move.pointer is some(spot) { controls.point(spot.in_window()) }
+    for arrow in move.arrows { controls.key_down(arrow.key) }
+    if move.is_diving { controls.key_down(" ") }
+    for _ in 0..move.steps {
+      controls.fly(edit hunter, view)
+      at = (hunter.at - view.top_left) / view.size
+      steps_unseen = if 0 <= at.x <= 1 and 0 <= at.y <= 1 { 0 } else { steps_unseen + 1 }
+      expect F64(steps_unseen) * step < 3.0
+    }
+  }
 }
