@@ -5,6 +5,9 @@ import ./falcon { Aim, Falcon }
 // The falcon goes back to hunting by itself if it's left alone for this long.
 const patience_seconds = 12.0
 
+// The falcon circles its goal, so that's kept this far inside the picture.
+const margin: F32 = 5
+
 table Arrow | key: Str     | toward: Vec2 {
   left      | "ArrowLeft"  | vec2(-1, 0)
   right     | "ArrowRight" | vec2(1, 0)
@@ -49,10 +52,22 @@ pub fn Controls.next_aim(edit self, view: Camera2d, hunter: Falcon, seconds: F64
   is_diving = replace(edit @was_pressed, false) or @is_pressed
   @idle_seconds = if is_diving or not @arrows.is_empty() { 0.0 } else { @idle_seconds + seconds }
   if not @is_in_use() { return none }
-  if @pointer is some(at) { return Aim { at: view.top_left + at * view.size, is_diving } }
+
+  // A falcon that has overshot the edge comes straight back, before it goes on.
+  is_in_sight = kept_inside(view, hunter.at, 0) == hunter.at
+  goal = if is_in_sight { @goal(view, hunter) } else { hunter.at }
+  Aim { at: kept_inside(view, goal, margin), is_diving }
+}
+
+fn kept_inside(view: Camera2d, at: Vec2, inset: F32) -> Vec2 {
+  at.max(view.top_left + inset).min(view.top_left + view.size - inset)
+}
+
+fn Controls.goal(self, view: Camera2d, hunter: Falcon) -> Vec2 {
+  if @pointer is some(at) { return view.top_left + at * view.size }
 
   // With no arrow held, the falcon keeps to its course.
   var course = hunter.heading * 0.4
   for arrow in @arrows { course += arrow.toward }
-  Aim { at: hunter.at + course * 20, is_diving }
+  hunter.at + course * 20
 }

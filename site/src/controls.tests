@@ -45,7 +45,7 @@ data Spot { across: u8, down: u8 }
 fn Spot.in_window(self) -> Vec2 { vec2(F32(@across), F32(@down)) / 255 }
 
 fn Controls.fly(edit self, edit hunter: Falcon, view: Camera2d) {
-  if @next_aim(view, hunter, step) is some(aim) { hunter.step(aim.over_marsh(), step) }
+  if @next_aim(view, hunter, step) is some(aim) { hunter.step(aim, step) }
 }
 
 test "the falcon comes to wherever the pointer is, in any window" (shape: Shape, spot: Spot) {
@@ -79,4 +79,11 @@ test "the falcon is never out of the picture for long, in any window" (
       expect F64(steps_unseen) * step < 3.0
     }
   }
+}
+
+test "a falcon that's out of the picture comes straight back, however far off the pointer is" {
+  var controls = Controls()
+  controls.point(vec2(0, 1))
+  aim = controls.next_aim(camera.wide_view(1.6), Falcon(vec2(60, 29)), step)
+  expect aim?.at == vec2(60, 20)
 }

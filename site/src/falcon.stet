@@ -9,11 +9,6 @@ const trail_length = 24
 // Where the falcon is asked to go, and whether to dive there.
 pub data Aim { at: Vec2, is_diving: Bool }
 
-// The same aim, but not so far off that the falcon would be lost to sight.
-pub fn Aim.over_marsh(self) -> Aim {
-  Aim { ..self, at: @at.max(vec2(-76, -70)).min(vec2(76, 19)) }
-}
-
 // Where the falcon goes when it's too dark to hunt.
 pub const homeward = Aim { at: vec2(300, -250), is_diving: false }
 

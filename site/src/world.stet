@@ -67,7 +67,7 @@ pub fn World.step(edit self, aim: Aim?) {
   @pass_time(aim is none)
   wheel = Wheel { time: F32(@time), dusk: @dusk }
   chosen = aim else falcon.instinct(F32(@time - opening_seconds), @dusk, wheel.center())
-  @hunter.step(if @dusk < 1 { chosen.over_marsh() } else { falcon.homeward }, step_seconds)
+  @hunter.step(if @dusk < 1 { chosen } else { falcon.homeward }, step_seconds)
   @starlings.step(wheel, @hunter.threat(), @stems, step_seconds)
 }
 
