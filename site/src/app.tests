@@ -307,3 +307,13 @@ test "a key that's held as the viewer leaves the tab is let go" {
   play_for(tab, 100ms)
   expect tab.is_visible(invitation)
 }
+
+test "a dive that's held with the pointer goes on after a tap on Space" {
+  set_time_limit(15m)
+  tab = open_marsh(address: "/?birds=1000")
+  point_at(tab, 0.0, -44.0)
+  tab.pointer_down()
+  tab.press("space")
+  play_for(tab, 3500ms)
+  expect counts_shown(tab)[2] > 100
+}
