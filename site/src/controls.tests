@@ -87,3 +87,21 @@ test "a falcon that's out of the picture comes straight back, however far off th
   aim = controls.next_aim(camera.wide_view(1.6), Falcon(vec2(60, 29)), step)
   expect aim?.at == vec2(60, 20)
 }
+
+// Space, or one of two fingers, goes down or comes up.
+data Touch { finger: Bool?, is_down: Bool }
+
+test "the falcon dives for just as long as anything is held" (touches: List<Touch>) {
+  var controls = Controls(), held = Map<Bool?, Bool>()
+  for touch in touches {
+    held[touch.finger] = touch.is_down
+    match (touch.finger, touch.is_down) {
+      (none, true) => controls.key_down(" ")
+      (none, false) => controls.key_up(" ")
+      (some(_), true) => controls.press()
+      (some(_), false) => controls.release()
+    }
+
+    expect (controls.aim_after(0.1)?.is_diving == true) == held.any((_, is_down) => is_down)
+  }
+}
