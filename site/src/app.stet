@@ -129,11 +129,11 @@ view Page() {
       on.pointermove={follow(event)}
       on.pointerdown={
         follow(event)
-        @input.press()
+        @input.press(:pointer(event.id))
       }
-      on.pointerup={@input.release()}
+      on.pointerup={@input.release(:pointer(event.id))}
       on.contextmenu.prevent={}
-      on.pointercancel={@input.release()}
+      on.pointercancel={@input.release(:pointer(event.id))}
     ></canvas>
     if @has_gpu == true {
       <Captions counts={@counts} dusk={@dusk} is_playing={@input.is_in_use()}/>

@@ -316,4 +316,8 @@ test "a dive that's held with the pointer goes on after a tap on Space" {
   tab.press("space")
   play_for(tab, 3500ms)
   expect counts_shown(tab)[2] > 100
+
+  tab.pointer_up()
+  play_for(tab, 3500ms)
+  expect counts_shown(tab)[2] == 0
 }

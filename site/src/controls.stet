@@ -15,12 +15,15 @@ table Arrow | key: Str     | toward: Vec2 {
   down      | "ArrowDown"  | vec2(0, 1)
 }
 
+// What can hold the falcon in a dive. Each finger is a pointer of its own.
+pub type Trigger = space | pointer(id: Int)
+
 // `pointer` runs from (0, 0) to (1, 1) across the window, and is none while the keys are in use.
 // `was_pressed` remembers a click that's over before the world's next step.
 pub type Controls {
   pointer: Vec2? = none,
   arrows: List<Arrow> = [],
-  is_pressed: Bool = false,
+  held: List<Trigger> = [],
   was_pressed: Bool = false,
   idle_seconds: F64 = patience_seconds,
 }
@@ -31,25 +34,28 @@ pub fn Controls.is_in_use(self) -> Bool { @idle_seconds < patience_seconds }
 
 pub fn Controls.point(edit self, at: Vec2) { (@pointer, @idle_seconds) = (at, 0.0) }
 
-pub fn Controls.press(edit self) { (@is_pressed, @was_pressed) = (true, true) }
+pub fn Controls.press(edit self, trigger: Trigger) {
+  if not @held.has(trigger) { @held.push(trigger) }
+  @was_pressed = true
+}
 
-pub fn Controls.release(edit self) { @is_pressed = false }
+pub fn Controls.release(edit self, trigger: Trigger) { @held.retain(other => other != trigger) }
 
 pub fn Controls.key_down(edit self, key: Str) {
-  if key == " " { @press() }
+  if key == " " { @press(:space) }
   arrow = Arrow.all.first_where(it => it.key == key) else return
   if not @arrows.has(arrow) { @arrows.push(arrow) }
   @pointer = none
 }
 
 pub fn Controls.key_up(edit self, key: Str) {
-  if key == " " { @release() }
+  if key == " " { @release(:space) }
   @arrows.retain(arrow => arrow.key != key)
 }
 
 // The viewer's aim for one step of the world, or none if they're only watching.
 pub fn Controls.next_aim(edit self, view: Camera2d, hunter: Falcon, seconds: F64) -> Aim? {
-  is_diving = replace(edit @was_pressed, false) or @is_pressed
+  is_diving = replace(edit @was_pressed, false) or not @held.is_empty()
   @idle_seconds = if is_diving or not @arrows.is_empty() { 0.0 } else { @idle_seconds + seconds }
   if not @is_in_use() { return none }
 

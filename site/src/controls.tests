@@ -18,8 +18,8 @@ test "the falcon is the viewer's from when they point until they've left it alon
 
 test "a click between two steps isn't missed" {
   var controls = Controls()
-  controls.press()
-  controls.release()
+  controls.press(:pointer(1))
+  controls.release(:pointer(1))
   expect controls.aim_after(0.1)?.is_diving == true
   expect controls.aim_after(0.1)?.is_diving == false
 }
@@ -98,8 +98,8 @@ test "the falcon dives for just as long as anything is held" (touches: List<Touc
     match (touch.finger, touch.is_down) {
       (none, true) => controls.key_down(" ")
       (none, false) => controls.key_up(" ")
-      (some(_), true) => controls.press()
-      (some(_), false) => controls.release()
+      (some(finger), true) => controls.press(:pointer(Int(finger)))
+      (some(finger), false) => controls.release(:pointer(Int(finger)))
     }
 
     expect (controls.aim_after(0.1)?.is_diving == true) == held.any((_, is_down) => is_down)
