@@ -321,3 +321,11 @@ test "a dive that's held with the pointer goes on after a tap on Space" {
   play_for(tab, 3500ms)
   expect counts_shown(tab)[2] == 0
 }
+
+test "a shortcut that's held down acts once" {
+  set_time_limit(15m)
+  tab = open_marsh(address: "/?birds=1000")
+  tab.key_down("s")
+  tab.key_repeat("s")
+  expect tab.attribute("Slow motion", "aria-pressed") == "true"
+}
