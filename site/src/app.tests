@@ -325,7 +325,18 @@ test "a dive that's held with the pointer goes on after a tap on Space" {
 test "a shortcut that's held down acts once" {
   set_time_limit(15m)
   tab = open_marsh(address: "/?birds=1000")
-  tab.key_down("s")
-  tab.key_repeat("s")
+  for tool in reverse Tool.all {
+    tab.key_down(tool.key)
+    play_for(tab, 1700ms)  // A new evening has faded in by then.
+    (pressed, sky) = (tab.count(css("[aria-pressed=true]")), brightness(tab, 78.0, -73.0))
+
+    tab.key_repeat(tool.key)
+    play_for(tab, 300ms)
+    expect tab.count(css("[aria-pressed=true]")) == pressed
+    expect brightness(tab, 78.0, -73.0) > sky - 15
+    tab.key_up(tool.key)
+  }
+
   expect tab.attribute("Slow motion", "aria-pressed") == "true"
+  expect tab.attribute("Binoculars", "aria-pressed") == "false"
 }
