@@ -116,7 +116,9 @@ view Page() {
     class="dark"
     on.keydown={
       @input.key_down(event.key)
-      if @listener.press(event, toolbar.commands()) is some(tool) { use_tool(tool) }
+      if @listener.press(event, toolbar.commands()) is some(tool) and not event.repeat {
+        use_tool(tool)
+      }
     }
     on.keyup={@input.key_up(event.key)}
   >
