@@ -340,3 +340,8 @@ test "a shortcut that's held down acts once" {
   expect tab.attribute("Slow motion", "aria-pressed") == "true"
   expect tab.attribute("Binoculars", "aria-pressed") == "false"
 }
+
+test "a device that asks for very few birds gets the smallest flock" {
+  set_time_limit(15m)
+  expect counts_shown(open_marsh(address: "/?birds=500")) == [1000, 0, 0]
+}
