@@ -26,7 +26,7 @@ var choices = Choices { is_slow: Window.matches_media("(prefers-reduced-motion: 
 
 // A slow device can ask for fewer birds, by an address such as /?birds=20000.
 fn flock_size() -> BirdCount {
-  BirdCount.of(router.query("birds")?.to_int() else 0) else full_size
+  flock.size_nearest_to(router.query("birds")?.to_int() else full_size)
 }
 
 // An address such as /?dusk=0.6 opens the page later in the evening.

@@ -15,6 +15,12 @@ import ./wheeling { Wheel }
 pub const full_size = 100_000
 pub type BirdCount = u32 where 1000 <= it <= full_size
 
+pub fn size_nearest_to(asked: Int) -> BirdCount {
+  claim every size: BirdCount { (Int(result) - asked).abs() <= (Int(size) - asked).abs() }
+
+  BirdCount.of(asked) else full_size
+}
+
 const personal_space: F32 = 0.26
 const fine_cells = Cells { rows: 96 }
 const coarse_cells = Cells { rows: 32 }
