@@ -13,12 +13,13 @@ import ./roost { Roost, places_per_reed }
 import ./wheeling { Wheel }
 
 pub const full_size = 100_000
-pub type BirdCount = u32 where 1000 <= it <= full_size
+const smallest_size = 1000
+pub type BirdCount = u32 where smallest_size <= it <= full_size
 
 pub fn size_nearest_to(asked: Int) -> BirdCount {
   claim every size: BirdCount { (Int(result) - asked).abs() <= (Int(size) - asked).abs() }
 
-  BirdCount.of(asked) else full_size
+  BirdCount(asked.clamp(smallest_size, full_size))
 }
 
 const personal_space: F32 = 0.26
