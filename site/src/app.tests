@@ -345,3 +345,13 @@ test "a device that asks for very few birds gets the smallest flock" {
   set_time_limit(15m)
   expect counts_shown(open_marsh(address: "/?birds=500")) == [1000, 0, 0]
 }
+
+// A hidden tab gets no frames, so it never asks the GPU for a count.
+test "the counts are right before their first reading" {
+  set_time_limit(15m)
+  tab = open_blank_tab()
+  tab.add_gpu()
+  tab.hide()
+  tab.visit("/?birds=1234")
+  expect counts_shown(tab) == [1234, 0, 0]
+}
