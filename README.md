@@ -13,15 +13,28 @@ evening begins.
 
 | To | Use |
 |-|-|
-| Fly | The pointer or the arrow keys. Left alone, the falcon hunts by itself |
-| Dive | A press or Space. Hold it to keep diving |
+| Fly anywhere in the picture | The pointer or the arrow keys. Left alone, the falcon hunts by itself until sunset |
+| Dive | A press, or Space unless you've tabbed to a button. Hold it to keep diving |
 | Show or hide a close-up of one starling and its seven | Binoculars, or B |
 | Watch a warning spread | Slow motion, or S |
 | Go straight to the landing | Skip to sunset, or T |
 | Start again | New evening, or N |
 
-A slow device can ask for fewer birds with `/?birds=20000`, and `/?dusk=0.6` opens later in the
-evening, on a scale from 0 to 1. If the device asks for reduced motion, the page starts slow.
+A slow device can ask for fewer birds with `/?birds=20000`, in plain digits, and gets the nearest size
+from 1,000 to 100,000. `/?dusk=0.6` opens later in the evening, on a scale from 0 to 1. If the device
+asks for reduced motion, the page starts slow.
+
+## Questions for the owner
+
+- Should the whole roost be in the picture? In a full landing, about 8% of the birds settle below its
+  bottom edge, and in a square or upright window about 18% settle beyond its sides. They're counted
+  as roosting, but can't be seen. The alternative is a tighter roost or a wider view.
+- Should the shape of the cloud come from each bird's seven neighbors alone? Today they pass every
+  warning, but the large shapes owe a lot to things that all birds share (see "The code").
+- Should birds roll at a falcon that isn't diving? Today they only swerve, or leave their reeds.
+- Should T, pressed in the second that an evening takes to fade out, hurry the next one? Today it
+  applies to the evening that's ending, so a quick N and then T doesn't skip to the landing.
+- Should an evening carry on if the browser takes its GPU away? Today it starts again.
 
 ## The rules
 
@@ -32,8 +45,10 @@ that depends on a `Bird`, or on where it is, is only tested.
 **A bird begins a roll only if it has no perch, and either it saw the falcon in that step, or one of
 the neighbors that were found for it in that step began a harder roll just one instant earlier. A
 rested bird that's flying and sees the falcon does roll.** These are claims of `Flock.step`, in
-[flock.stet](site/src/flock.stet).
+[flock.stet](site/src/flock.stet), and are about the flock's record of who rolled when.
 
+- It's only tested that a flock starts calm, and that a bird is drawn rolling just when that record
+  says so.
 - [alarm.stet](site/src/alarm.stet) also proves, of each instant, that a rested bird never ignores a
   warning that's strong enough to pass on. That the flock hands it every warning is only tested.
 - Who is watched, and who sees the falcon, are only tested. A flying bird watches the seven nearest
@@ -64,9 +79,11 @@ didn't ask to be, or pushed off a place that it asks to keep.** These are in
 - It's only tested that tired birds follow sooner than they lead, and that a new evening doesn't
   begin by itself until the last bird is down.
 
-Tests also check that the page draws the sky, reeds, flock, ripples, falcon, funnel, roost, mist and
-close-up. Some indexes, sums and `require` lines are checked at run time, and `stet check -v` lists
-them. It isn't proved that the page never panics.
+In windows of many shapes, tests check that the falcon comes to the pointer, and that the viewer can't
+fly it out of the picture for as long as three seconds. Tests also check that the page draws the sky,
+reeds, flock, ripples, falcon, funnel, roost, mist and close-up. Some indexes, sums and `require`
+lines are checked at run time, and `stet check -v` lists them. It isn't proved that the page never
+panics.
 
 It has only been run on a software GPU, so its frame rate on a real one hasn't been measured.
 
