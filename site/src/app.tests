@@ -172,6 +172,25 @@ test "the sun can be hurried down, and a new evening brings it back" {
   expect brightness(tab, -42.0, -13.0) > 235 and tab.is_enabled("Skip to sunset")
 }
 
+const early_story = "Each bird is watching its seven nearest neighbors."
+
+// Only an evening that was hurried reaches sunset in its first eight seconds.
+fn turns_out_hurried(tab: BrowserTab) -> Bool {
+  play_for(tab, 8s)
+  is_past_sunset = tab.is_disabled("Skip to sunset")
+  expect tab.is_visible(early_story) != is_past_sunset
+  is_past_sunset
+}
+
+test "a skip just after N hurries the new evening" {
+  set_time_limit(15m)
+  tab = open_marsh(address: "/?birds=1000&dusk=0.6")
+  tab.press("n")
+  play_for(tab, 300ms)
+  tab.press("t")
+  expect turns_out_hurried(tab)
+}
+
 test "the evening starts again if the browser takes its GPU away" {
   set_time_limit(15m)
   tab = open_marsh(address: "/?birds=1000&dusk=0.9")
