@@ -105,7 +105,7 @@ fn use_tool(tool: Tool) {
     :binoculars => @choices.has_binoculars = not @choices.has_binoculars
     :slow_motion => @choices.is_slow = not @choices.is_slow
     :sunset => @choices.skips_to_sunset = true
-    :new_evening => @choices.wants_new_evening = true
+    :new_evening => @choices.ask_for_new_evening()
   }
 }
 

@@ -14,6 +14,8 @@ pub data Choices {
   wants_new_evening: Bool = false,
 }
 
+pub fn Choices.ask_for_new_evening(edit self) { @wants_new_evening = true }
+
 // `light` goes from 1 to 0 as the picture fades out. `unspent` is time that's too short for a step.
 pub type Playback { pub readonly evening: World, pub readonly light: F64 = 1.0, unspent: F64 = 0.0 }
 

@@ -27,9 +27,60 @@ test "the sun is only hurried as far as sunset, and not in the next evening" {
   show.play(1, edit choices, flying: 1000)
   expect 0.55 < show.evening.dusk < 0.56
 
-  choices.wants_new_evening = true
+  choices.ask_for_new_evening()
   show.play(2, edit choices, flying: 1000)
   expect show.light == 1.0 and show.evening.dusk < 0.01
+}
+
+type Start = sun_up | after_sunset | end_of_night
+
+fn Start.playback(self) -> Playback {
+  match self {
+    :sun_up => Playback(World(1000))
+    :after_sunset => Playback(World(1000, dusk: 0.6))
+    :end_of_night => {
+      var night = World(1000, dusk: 1)
+      for _ in 0..298 { night.step(none) }
+      Playback(night)
+    }
+  }
+}
+
+type Event = skip | new_evening | frame
+
+// Which evenings the viewer expects to be hurried.
+data Hopes { is_fading: Bool = false, hurries_this: Bool = false, hurries_next: Bool = false }
+
+// A frame here has a third of a fade in it, and one step of the world, which shows the sun's pace.
+test "just the evenings that were asked for are hurried, whatever the order of asking" (
+  start: Start,
+  events: List<Event>,
+) {
+  set_time_limit(5m)
+  var show = start.playback(), choices = Choices { is_slow: false }, input = Controls()
+  var hopes = Hopes {}
+  for event in events + List.filled(7, Event.frame) {
+    match event {
+      :skip => {
+        choices.skips_to_sunset = true
+        if hopes.is_fading { hopes.hurries_next = true } else { hopes.hurries_this = true }
+      }
+      :new_evening => {
+        choices.ask_for_new_evening()
+        hopes = Hopes { is_fading: true }
+      }
+      :frame => {
+        light = show.light
+        show.fade(0.3, edit choices, 0)
+        if show.light < light { hopes.is_fading = true }
+        if show.light == 0.0 { hopes = Hopes { hurries_this: hopes.hurries_next } }
+
+        dusk = show.evening.dusk
+        show.advance(step_seconds, choices, edit input, camera.wide_view(1.6))
+        expect (show.evening.dusk - dusk > 0.002) == (hopes.hurries_this and dusk < 0.55)
+      }
+    }
+  }
 }
 
 fn Playback.fly(edit self, steps: Int, edit input: Controls, view: Camera2d) {
