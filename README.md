@@ -20,6 +20,10 @@ evening begins.
 | Go straight to the landing | Skip to sunset, or T |
 | Start again | New evening, or N |
 
+Skip to sunset hurries one evening. While an evening is fading out, at your asking or at the end of
+the night, it hurries the one that follows. At any other time after sunset it does nothing. New evening
+cancels any skip that came before it.
+
 A slow device can ask for fewer birds with `/?birds=20000`, in plain digits, and gets the nearest size
 from 1,000 to 100,000. `/?dusk=0.6` opens later in the evening, on a scale from 0 to 1. If the device
 asks for reduced motion, the page starts slow.
@@ -32,8 +36,6 @@ asks for reduced motion, the page starts slow.
 - Should the shape of the cloud come from each bird's seven neighbors alone? Today they pass every
   warning, but the large shapes owe a lot to things that all birds share (see "The code").
 - Should birds roll at a falcon that isn't diving? Today they only swerve, or leave their reeds.
-- Should T, pressed in the second that an evening takes to fade out, hurry the next one? Today it
-  applies to the evening that's ending, so a quick N and then T doesn't skip to the landing.
 - Should an evening carry on if the browser takes its GPU away? Today it starts again.
 
 ## The rules

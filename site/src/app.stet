@@ -24,6 +24,10 @@ var counts = Census { flying: flock_size() }
 var dusk = starting_dusk()
 var choices = Choices { is_slow: Window.matches_media("(prefers-reduced-motion: reduce)") }
 
+// `dusk` arrives with the counts, which is too late for a skip at the start of a new evening.
+var is_before_sunset = starting_dusk() < world.sunset
+live can_hurry = @is_before_sunset or @choices.is_fading_out
+
 // A slow device can ask for fewer birds, by an address such as /?birds=20000.
 fn flock_size() -> BirdCount {
   flock.size_nearest_to(router.query("birds")?.to_int() else full_size)
@@ -71,6 +75,7 @@ task play {
     view = camera.wide_view(F32(max(canvas.width, 1)) / F32(max(canvas.height, 1)))
     show.fade(seconds, edit @choices, @counts.flying)
     show.advance(seconds, @choices, edit @input, view)
+    @is_before_sunset = show.evening.dusk < world.sunset
     picture.draw(canvas, show, view, @choices.has_binoculars)
 
     if now >= next_count {
@@ -104,7 +109,7 @@ fn use_tool(tool: Tool) {
   match tool {
     :binoculars => @choices.has_binoculars = not @choices.has_binoculars
     :slow_motion => @choices.is_slow = not @choices.is_slow
-    :sunset => @choices.skips_to_sunset = true
+    :sunset => if @can_hurry { @choices.skips_to_sunset = true }
     :new_evening => @choices.ask_for_new_evening()
   }
 }
@@ -142,7 +147,7 @@ view Page() {
       <Toolbar
         has_binoculars={@choices.has_binoculars}
         is_slow={@choices.is_slow}
-        can_hurry={@dusk < world.sunset}
+        can_hurry={@can_hurry}
         on.use={use_tool(value)}
       />
     }

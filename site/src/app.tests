@@ -172,13 +172,14 @@ test "the sun can be hurried down, and a new evening brings it back" {
   expect brightness(tab, -42.0, -13.0) > 235 and tab.is_enabled("Skip to sunset")
 }
 
-const early_story = "Each bird is watching its seven nearest neighbors."
+// A bird may hide part of it.
+fn is_sun_up(tab: BrowserTab) -> Bool { strip(tab, -44.0, -12.5, 18).any(level => level > 235) }
 
 // Only an evening that was hurried reaches sunset in its first eight seconds.
 fn turns_out_hurried(tab: BrowserTab) -> Bool {
   play_for(tab, 8s)
   is_past_sunset = tab.is_disabled("Skip to sunset")
-  expect tab.is_visible(early_story) != is_past_sunset
+  expect is_sun_up(tab) != is_past_sunset
   is_past_sunset
 }
 
@@ -189,6 +190,62 @@ test "a skip just after N hurries the new evening" {
   play_for(tab, 300ms)
   tab.press("t")
   expect turns_out_hurried(tab)
+}
+
+test "the button skips to sunset during a fade, and hurries only the next evening" {
+  set_time_limit(15m)
+  tab = open_marsh(address: "/?birds=1000&dusk=0.6")
+  expect tab.is_disabled("Skip to sunset")
+  tab.click("New evening")
+  play_for(tab, 300ms)
+  expect tab.is_enabled("Skip to sunset")
+  tab.click("Skip to sunset")
+  expect turns_out_hurried(tab)
+
+  // The button stays enabled as one evening gives way to the next.
+  tab.press("n")
+  always(() => tab.is_enabled("Skip to sunset"), () => play_for(tab, 1200ms))
+  expect not turns_out_hurried(tab)
+}
+
+test "a second N cancels a skip in the same fade" {
+  set_time_limit(15m)
+  tab = open_marsh(address: "/?birds=1000")
+  for key in ["n", "t", "n"] {
+    tab.press(key)
+    play_for(tab, 200ms)
+  }
+
+  // The sun is back at full strength by now only if there was just one fade.
+  play_for(tab, 1100ms)
+  expect is_sun_up(tab)
+  expect not turns_out_hurried(tab)
+}
+
+// The night ends ten seconds in.
+test "a skip hurries the next evening if the night is fading out, but not before" {
+  set_time_limit(30m)
+  tab = open_marsh(address: "/?birds=1000&dusk=1")
+  is_fading = each(true, false)
+  play_for(tab, if is_fading { 10300ms } else { 8s })
+  expect (brightness(tab, 50.3, -55.0) < 170) == is_fading  // This is the moon.
+  expect tab.is_enabled("Skip to sunset") == is_fading
+
+  tab.press("t")
+  if not is_fading { play_for(tab, 2300ms) }
+  expect turns_out_hurried(tab) == is_fading
+}
+
+test "a skip after sunset doesn't hurry an evening that starts again with a new GPU" {
+  set_time_limit(15m)
+  tab = open_marsh(address: "/?birds=1000&dusk=0.54")
+  play_for(tab, 2s)
+  expect tab.is_disabled("Skip to sunset")
+  tab.press("t")
+
+  tab.lose_gpu(missing_for: 1s)
+  play_for(tab, 3s)
+  expect tab.is_enabled("Skip to sunset")
 }
 
 test "the evening starts again if the browser takes its GPU away" {

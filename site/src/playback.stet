@@ -6,15 +6,17 @@ import ./world { World, step_seconds }
 const fade_seconds = 0.8
 const slow_pace = 0.2
 
-// What the viewer has chosen with the buttons.
+// What the viewer has chosen with the buttons. While an evening is fading out, a skip is for the
+// one that follows.
 pub data Choices {
   has_binoculars: Bool = true,
   is_slow: Bool,
   skips_to_sunset: Bool = false,
-  wants_new_evening: Bool = false,
+  is_fading_out: Bool = false,
 }
 
-pub fn Choices.ask_for_new_evening(edit self) { @wants_new_evening = true }
+// This cancels any skip that was asked for before it.
+pub fn Choices.ask_for_new_evening(edit self) { (@is_fading_out, @skips_to_sunset) = (true, false) }
 
 // `light` goes from 1 to 0 as the picture fades out. `unspent` is time that's too short for a step.
 pub type Playback { pub readonly evening: World, pub readonly light: F64 = 1.0, unspent: F64 = 0.0 }
@@ -28,11 +30,12 @@ pub fn Playback.fade(edit self, seconds: F64, edit choices: Choices, flying: Int
   proved require @evening.starlings.roosting.is_in_agreement()
   claim @evening.starlings.accounts_for(old @evening.starlings.birds.size)
 
-  is_ending = choices.wants_new_evening or @evening.is_over(flying)
-  @light = (@light + (if is_ending { -seconds } else { seconds }) / fade_seconds).clamp(0.0, 1.0)
-  if is_ending and @light == 0.0 {
+  if @evening.is_over(flying) and not choices.is_fading_out { choices.ask_for_new_evening() }
+  change = if choices.is_fading_out { -seconds } else { seconds }
+  @light = (@light + change / fade_seconds).clamp(0.0, 1.0)
+  if choices.is_fading_out and @light == 0.0 {
     @evening = @evening.next_evening()
-    (choices.skips_to_sunset, choices.wants_new_evening) = (false, false)
+    choices.is_fading_out = false
   }
 }
 
@@ -46,7 +49,7 @@ pub fn Playback.advance(
   proved require @evening.starlings.roosting.is_in_agreement()
   claim @evening.starlings.accounts_for(old @evening.starlings.birds.size)
 
-  if choices.skips_to_sunset { @evening.hurry() }
+  @evening.set_hurried(choices.skips_to_sunset and not choices.is_fading_out)
   @unspent += if choices.is_slow { seconds * slow_pace } else { seconds }
   while @unspent >= step_seconds {
     aim = input.next_aim(view, @evening.hunter, step_seconds)

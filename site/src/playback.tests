@@ -38,11 +38,7 @@ fn Start.playback(self) -> Playback {
   match self {
     :sun_up => Playback(World(1000))
     :after_sunset => Playback(World(1000, dusk: 0.6))
-    :end_of_night => {
-      var night = World(1000, dusk: 1)
-      for _ in 0..298 { night.step(none) }
-      Playback(night)
-    }
+    :end_of_night => Playback(world.two_steps_from_its_end())
   }
 }
 

@@ -53,7 +53,7 @@ pub fn World.next_evening(self) -> World {
   )
 }
 
-pub fn World.hurry(edit self) { @is_hurried = true }
+pub fn World.set_hurried(edit self, is_hurried: Bool) { @is_hurried = is_hurried }
 
 // An evening isn't over while any bird is still flying.
 pub fn World.is_over(self, flying: Int) -> Bool {
