@@ -1,5 +1,6 @@
 import shading { vec2 }
 import ./alarm { Roll }
+import ./helpers { usual_screens }
 
 // These are for a Scene's flock, which is just large enough for a step to have several instants.
 const instants_in_step = 2
@@ -124,7 +125,7 @@ test "a sitting bird doesn't roll, watch or get watched, however close the dive"
 
 // It's proved that there are enough places, and this shows that the birds can get to them. To be
 // quick, it leaves out neighbors and warnings.
-test "a full flock finds places in the reeds" {
+test "a full flock finds places in the reeds, and all of them are in the picture" {
   set_time_limit(10m)
   var wheel = Wheel { time: start_time, dusk: 1 }
   var flock = Flock(full_size, wheel)
@@ -138,4 +139,12 @@ test "a full flock finds places in the reeds" {
   }
 
   expect flock.birds.items().count(one => one.intent is :roosting) == 100_000
+
+  for _ in 0..30 {
+    flock.sit_or_leave(far_falcon, stems, wheel.time, step_seconds)
+  }
+
+  for screen in usual_screens {
+    expect flock.birds.items().count(one => not screen.shows(one.at)) == 0
+  }
 }

@@ -1,4 +1,5 @@
 import ./bird { Bird }
+import ./helpers { Screen, phone }
 
 fn World.run(edit self, seconds: F64, aim: Aim? = none) {
   for _ in 0..(seconds / step_seconds).round().to_int_clamped(0, 99_999) { @step(aim) }
@@ -91,6 +92,20 @@ test "left alone, the flock feints, holds off until sunset, and then all lands i
 
   expect has_feinted and roosting[95] == 0 and roosting[149] == 1500
   expect roosting.count(count => 150 < count < 1350) < 25
+}
+
+fn World.birds_outside(self, screen: Screen) -> Int {
+  @starlings.birds.items().count(one => not screen.shows(one.at))
+}
+
+test "on a phone, nearly all of the flock is in the picture until the last bird is down" {
+  set_time_limit(5m)
+  var evening = World(1500)
+  while evening.roosting_count() < 1500 {
+    expect evening.dusk < 1
+    evening.run(1.0)
+    expect evening.birds_outside(phone) <= 75
+  }
 }
 
 test "each bird comes to rest on the very place that the roost has for it" {
