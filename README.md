@@ -9,6 +9,9 @@ some go through with it, and the rest pour after them in a funnel. You can break
 skim the reeds to put up the birds that have settled, until it's too dark to hunt. Then another
 evening begins.
 
+A window of any shape shows every place where a bird can roost. The reeds that run on past its edges
+are only scenery.
+
     stet run    # serves it at http://127.0.0.1:8080, for a browser that has WebGPU
 
 | To | Use |
@@ -30,9 +33,6 @@ asks for reduced motion, the page starts slow.
 
 ## Questions for the owner
 
-- Should the whole roost be in the picture? In a full landing, about 8% of the birds settle below its
-  bottom edge, and in a square or upright window about 18% settle beyond its sides. They're counted
-  as roosting, but can't be seen. The alternative is a tighter roost or a wider view.
 - Should the shape of the cloud come from each bird's seven neighbors alone? Today they pass every
   warning, but the large shapes owe a lot to things that all birds share (see "The code").
 - Should birds roll at a falcon that isn't diving? Today they only swerve, or leave their reeds.

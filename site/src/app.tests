@@ -2,7 +2,7 @@ import test_tabs { BrowserTab, TestColor, css, open_blank_tab, open_tab, wait }
 
 with test_tabs
 
-// The window shows 160 by 100 of the world's units, from (-80, -75).
+// The window shows 160 by 112 of the world's units, from (-80, -80).
 const pixels_per_unit = 4.0
 
 const invitation = "You are the falcon. Point to fly, and press to dive."
@@ -11,7 +11,7 @@ const invitation = "You are the falcon. Point to fly, and press to dive."
 fn open_marsh(address: Str = "/?birds=4000") -> BrowserTab {
   tab = open_blank_tab()
   tab.add_gpu()
-  tab.resize(640, 400)
+  tab.resize(640, 448)
   tab.visit(address)
   play_for(tab, 100ms)
   tab
@@ -26,12 +26,12 @@ fn play_for(tab: BrowserTab, time: Duration) {
 }
 
 fn point_at(tab: BrowserTab, x: F64, y: F64) {
-  tab.point_at(css("canvas"), (x + 80.0) * pixels_per_unit, (y + 75.0) * pixels_per_unit)
+  tab.point_at(css("canvas"), (x + 80.0) * pixels_per_unit, (y + 80.0) * pixels_per_unit)
 }
 
 // The color at a place in the world.
 fn color_at(tab: BrowserTab, x: F64, y: F64) -> TestColor {
-  tab.color_at(css("canvas"), (x + 80.0) * pixels_per_unit, (y + 75.0) * pixels_per_unit)
+  tab.color_at(css("canvas"), (x + 80.0) * pixels_per_unit, (y + 80.0) * pixels_per_unit)
 }
 
 fn brightness(tab: BrowserTab, x: F64, y: F64) -> Int {
@@ -264,7 +264,7 @@ test "the evening starts again if the browser takes its GPU away" {
 fn colors_in_close_up(tab: BrowserTab, radius: F64) -> List<TestColor> {
   List.filled_by(42, k => {
     angle = F64(k) * 0.15
-    color_at(tab, 62.75 + angle.cos() * radius, 7.75 + angle.sin() * radius)
+    color_at(tab, 60.68 + angle.cos() * radius, 12.68 + angle.sin() * radius)
   })
 }
 

@@ -84,8 +84,8 @@ test "the falcon is never out of the picture for long, in any window" (
 test "a falcon that's out of the picture comes straight back, however far off the pointer is" {
   var controls = Controls()
   controls.point(vec2(0, 1))
-  aim = controls.next_aim(camera.wide_view(1.6), Falcon(vec2(60, 29)), step)
-  expect aim?.at == vec2(60, 20)
+  aim = controls.next_aim(camera.wide_view(1.6), Falcon(vec2(60, 36)), step)
+  expect aim?.at == vec2(60, 27)
 }
 
 // Space, or one of two fingers, goes down or comes up.

@@ -147,4 +147,10 @@ test "a full flock finds places in the reeds, and all of them are in the picture
   for screen in usual_screens {
     expect flock.birds.items().count(one => not screen.shows(one.at)) == 0
   }
+
+  // The edge is ragged: each side thins out over many strips, and stops short of the bed's end.
+  var loads = List.filled(140, 0)
+  for one in flock.birds.items() { loads[(one.at.x + 70).to_int_clamped(0, 139)] += 1 }
+  expect loads[0] == 0 and loads[139] == 0 and loads[70] > 1000
+  for side in [loads[..70], loads[70..]] { expect side.count(load => 50 < load < 900) >= 8 }
 }

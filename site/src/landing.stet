@@ -70,9 +70,11 @@ pub fn searching(one: Bird, time: F32) -> Vec2 {
   (wanted - one.velocity) * vec2(3, 8)
 }
 
-// A bird picks a side, and keeps going until it nears the end of the bed.
+// A bird picks a side, and keeps going until it nears the end of the bed. Some turn back sooner
+// than others, so the roost doesn't end in a straight line.
 fn skimming_direction(one: Bird) -> F32 {
-  if abs(one.at.x) > reeds.half_width * 0.85 { return -sign(one.at.x) }
+  reach = reeds.half_width * (0.76 + fract(one.quirk * 47) * 0.18)
+  if abs(one.at.x) > reach { return -sign(one.at.x) }
   if abs(one.velocity.x) > 12 { return sign(one.velocity.x) }
   if one.number % 2 == 0 { 1 } else { -1 }
 }

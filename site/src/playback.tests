@@ -90,7 +90,7 @@ test "in a square window, the left arrow doesn't fly the falcon out of the pictu
   var show = Playback(World(1000)), input = Controls()
   input.key_down("ArrowLeft")
   show.fly(150, edit input, camera.wide_view(1))
-  expect -66 < show.evening.hunter.at.x < -44  // The picture ends at -60.
+  expect -80 < show.evening.hunter.at.x < -58  // The picture ends at -74.
 }
 
 test "in a wide window, the falcon follows the pointer to the end of the reeds" {
@@ -98,5 +98,5 @@ test "in a wide window, the falcon follows the pointer to the end of the reeds" 
   var show = Playback(World(1000)), input = Controls()
   input.point(vec2(0.06, 0.9))
   show.fly(300, edit input, camera.wide_view(2.4))
-  expect (show.evening.hunter.at - vec2(-105.6, 15)).length() < 13
+  expect (show.evening.hunter.at - vec2(-118.3, 20.8)).length() < 13
 }

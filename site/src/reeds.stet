@@ -5,56 +5,80 @@ import shading {
 import ./roost { places_per_reed }
 import ./sky { Sky }
 
-// The reeds stand roughly on a grid, and are numbered in rows from far to near.
+// The reeds that birds use stand roughly on a grid, and are numbered in rows from far to near.
+// Every window shows all of them.
 const columns = 480
 const rows = 20
 pub const count = columns * rows
 
-pub const half_width: F32 = 110
+pub const half_width: F32 = 70
 const column_spacing = half_width * 2 / columns
 const row_spacing: F32 = 0.85
 pub const depth = row_spacing * rows
 
+// Reeds that no bird uses run on this far to each side.
+const marsh_half_width: F32 = 125
+
 // `shade` is 0 for a reed that's in full light, and 1 for a silhouette.
 pub data Reed { root: Vec2, height: F32, lean: F32, shade: F32 }
 
-// Where the open water ends. The bed curves out of sight at both ends.
+// Where the open water ends. The reeds curve out of sight at both ends.
 pub fn far_edge(x: F32) -> F32 {
-  10 + sin(x * 0.055 - 2.2) * 1.3 + sin(x * 0.17) * 0.5 + (x / half_width).powi(16) * 18
+  10 + sin(x * 0.055 - 2.2) * 1.3 + sin(x * 0.17) * 0.5 + (x / marsh_half_width).powi(16) * 25
 }
 
 // How much of the light the reeds keep from the water under them.
 pub fn shadow(at: Vec2) -> F32 { smoothstep(0.5, 4, at.y - far_edge(at.x)) * 0.84 }
 
+// `k` is a number of the reed's own, which decides how it grows. Nearer rows look taller.
+fn Reed.new(k: Int, x: F32, row: F32) -> Reed {
+  vigor = noise(vec2(x * 0.16, row * 0.4))
+  Reed {
+    root: vec2(x, far_edge(x) + row * row_spacing + 2.2 + row * 0.12),
+    height: (3.6 + row * 0.2) * (0.7 + random(4 * k + 2) * 0.25 + vigor * 0.35),
+    lean: random(4 * k + 3) * 0.2 - 0.07,
+    shade: saturate(
+      0.42 + smoothstep(4, 0, row) * 0.4 + row * 0.015 - vigor * 0.4 + random(-k) * 0.2
+    ),
+  }
+}
+
 pub fn bed() -> List<Reed> {
   List.filled_by(count, k => {
     (column, row) = (F32(k % columns) + random(4 * k), F32(k / columns) + random(4 * k + 1))
-    x = column * column_spacing - half_width
-    vigor = noise(vec2(x * 0.16, row * 0.4))
-    height = (3.6 + row * 0.2) * (0.7 + random(4 * k + 2) * 0.25 + vigor * 0.35)
-    Reed {
-      root: vec2(x, far_edge(x) + row * row_spacing + 2.2 + row * 0.12),
-      height,
-      lean: random(4 * k + 3) * 0.2 - 0.07,
-      shade: saturate(
-        0.42 + smoothstep(4, 0, row) * 0.4 + row * 0.015 - vigor * 0.4 + random(-k) * 0.2
-      ),
-    }
+    Reed(k, column * column_spacing - half_width, row)
   })
 }
 
-// A few tall reeds that frame the picture. They're too near the viewer for any bird to use.
-pub fn foreground() -> List<Reed> {
+// The reeds that no bird uses, in the order that they're drawn.
+pub fn scenery() -> List<Reed> { flanks() + foreground() }
+
+// These carry the bed on to each side in a wide window, and thin out as they go.
+fn flanks() -> List<Reed> {
+  per_row = 180
+  List.filled_by(per_row * rows, n => {
+    k = count + n
+    out = (F32(n % per_row / 2) + random(4 * k)) / F32(per_row / 2)
+    x = half_width + (marsh_half_width - half_width) * out * (0.6 + out * 0.4)
+    Reed(k, side_of(k) * x, F32(n / per_row) + random(4 * k + 1))
+  })
+}
+
+// A few tall reeds that frame the picture.
+fn foreground() -> List<Reed> {
   List.filled_by(70, k => {
     out = random(3 * k + 900).sqrt()
-    side: F32 = if k % 2 == 0 { 1 } else { -1 }
     Reed {
-      root: vec2(side * (48 + out * 62), 33),
-      height: 14 + out * 26 + random(3 * k + 901) * 13,
+      root: vec2(side_of(k) * (56 + out * 66), 40),
+      height: 15 + out * 29 + random(3 * k + 901) * 14,
       lean: random(3 * k + 902) * 0.2 - 0.08,
       shade: 1,
     }
   })
+}
+
+fn side_of(k: Int) -> F32 {
+  if k % 2 == 0 { 1 } else { -1 }
 }
 
 // The reed that a bird at this spot could drop onto, if it's over the bed.

@@ -13,6 +13,13 @@ test "a bird only drops onto a reed that's close to it" {
   expect reached.size == count
 }
 
+test "reeds that no bird uses carry the marsh on to both sides" {
+  standing = bed() + scenery()
+  for x in -110..110 {
+    expect standing.count(reed => F32(x) <= reed.root.x < F32(x + 1) and reed.height < 12) > 15
+  }
+}
+
 test "a reed's 16 places are one above another on its stem" {
   reed = bed()[each(0, 5000, count - 1)]
   heights = List.filled_by(16, k => reed.root.y - reed.perch(u32(32 + k), 0).y)

@@ -37,7 +37,7 @@ pub fn World.new(bird_count: BirdCount, dusk: F32 = 0, time: F64 = opening_secon
   World {
     time,
     dusk,
-    stems: gpu.Buffer.of(reeds.bed() + reeds.foreground()),
+    stems: gpu.Buffer.of(reeds.bed() + reeds.scenery()),
     starlings: Flock(bird_count, Wheel { time: F32(time) }),
   }
 }
