@@ -108,6 +108,15 @@ test "on a phone, nearly all of the flock is in the picture until the last bird 
   }
 }
 
+test "on a phone, nearly all of a later evening's flock is in the picture too" {
+  set_time_limit(3m)
+  var evening = World(1500, time: 487.0)
+  for _ in 0..12 {
+    evening.run(1.0)
+    expect evening.birds_outside(phone) <= 75
+  }
+}
+
 test "each bird comes to rest on the very place that the roost has for it" {
   set_time_limit(3m)
   var evening = World(1000, dusk: 0.78)
