@@ -1,5 +1,5 @@
 import ./bird { Bird }
-import ./helpers { Screen, phone }
+import ./helpers { Screen, phone, usual_screens }
 
 fn World.run(edit self, seconds: F64, aim: Aim? = none) {
   for _ in 0..(seconds / step_seconds).round().to_int_clamped(0, 99_999) { @step(aim) }
@@ -114,6 +114,16 @@ test "on a phone, nearly all of a later evening's flock is in the picture too" {
   for _ in 0..12 {
     evening.run(1.0)
     expect evening.birds_outside(phone) <= 75
+  }
+}
+
+// The route and its gusts repeat every 628 seconds. These flights overlap, and cover all of that.
+test "wherever on its route an evening begins, no more than 5% of the flock leaves the picture" {
+  set_time_limit(5m)
+  var evening = World(1000, time: opening_seconds + 10.0 * F64(each(0..63)))
+  for _ in 0..75 {
+    for screen in usual_screens { expect evening.birds_outside(screen) <= 50 }
+    evening.run(0.2)
   }
 }
 
