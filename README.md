@@ -9,8 +9,8 @@ some go through with it, and the rest pour after them in a funnel. You can break
 skim the reeds to put up the birds that have settled, until it's too dark to hunt. Then another
 evening begins.
 
-A window of any shape shows every place where a bird can roost. The reeds that run on past its edges
-are only scenery.
+A window of any shape shows every place where a bird can roost, and at least 95% of the flock while
+the falcon is left alone. The reeds that run on past its edges are only scenery.
 
     stet run    # serves it at http://127.0.0.1:8080, for a browser that has WebGPU
 

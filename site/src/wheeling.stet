@@ -40,11 +40,11 @@ fn homeward(offset: Vec2) -> Vec2 {
   (offset * squash * squash).normalize_or_zero() * -speed
 }
 
-// This keeps the birds off the water, and in sight.
+// This keeps the birds off the water, and in sight of the narrowest window.
 fn clearance(at: Vec2) -> Vec2 {
-  inward = smoothstep(-56, -80, at.x) - smoothstep(56, 80, at.x)
+  inward = smoothstep(-52, -76, at.x) - smoothstep(52, 76, at.x)
   downward = smoothstep(-56, -75, at.y) - smoothstep(-20, -2, at.y)
-  vec2(inward, downward) * 18
+  vec2(inward * 32, downward * 18)
 }
 
 // Each gust is a bent wave that turns slowly. It shears the cloud along its crests, and squeezes it
