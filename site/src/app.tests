@@ -1,4 +1,5 @@
 import test_tabs { BrowserTab, TestColor, css, open_blank_tab, open_tab, wait }
+import ./helpers { Screen, lowest_perch, phone }
 
 with test_tabs
 
@@ -313,6 +314,24 @@ test "on a phone that asks for less motion, everything fits and starts slow" {
       and box.x + box.width <= 360.0
       and boxes.count(other => other.overlaps(box)) == 1
   }
+}
+
+fn open_on(screen: Screen, has_touch: Bool) -> BrowserTab {
+  tab = open_blank_tab()
+  tab.add_gpu()
+  if has_touch { tab.add_touch_screen() }
+  tab.resize(screen.width, screen.height)
+  tab.visit("/?birds=1000")
+  play_for(tab, 100ms)
+  tab
+}
+
+// How far down the window the lowest bird can roost, in pixels.
+fn foot_of_roost(screen: Screen) -> F64 { F64(screen.pixel_of(lowest_perch()).y) }
+
+test "on a phone, the toolbar lies below the roost" {
+  set_time_limit(15m)
+  expect open_on(phone, false).bounding_box(css(".toolbar")).y > foot_of_roost(phone)
 }
 
 test "the arrow keys and Space dive the falcon into the flock, even after a click on a button" {

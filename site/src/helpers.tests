@@ -2,6 +2,7 @@ import shading { Camera2d, Vec2, vec2 }
 import ./camera
 import ./falcon { Aim }
 import ./flock { Flock }
+import ./reeds
 import ./world { World }
 
 // A window's size in pixels.
@@ -28,6 +29,13 @@ pub const usual_screens = [
   Screen { width: 960, height: 600 },
   Screen { width: 1440, height: 480 },
 ]
+
+// The reeds only sway sideways, so a place is at the same height at any time.
+fn perches() -> List<Vec2> {
+  reeds.bed().flat_map(reed => List.filled_by(16, place => reed.perch(u32(place), 0)))
+}
+
+pub fn lowest_perch() -> Vec2 { perches().max_by(at => at.y) else panic("the bed has places") }
 
 // A thousand birds that a dive has caught as they land, so that some are doing each thing.
 pub fn busy_flock() -> Flock {
