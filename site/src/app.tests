@@ -334,6 +334,19 @@ test "on a phone, the toolbar lies below the roost" {
   expect open_on(phone, false).bounding_box(css(".toolbar")).y > foot_of_roost(phone)
 }
 
+// A touch screen has larger buttons, and a window that's wide enough has their labels.
+test "in any tall window, the toolbar lies below the roost" {
+  set_time_limit(30m)
+  tab = open_on(phone, each(true, false))
+  tab.set_gpu_drawing(false)
+  for width in [u16(320), 360, 480, 736, 800, 1400] {
+    for height in [width * 3 / 2, width * 2, width * 5] {
+      tab.resize(width, height)
+      expect tab.bounding_box(css(".toolbar")).y > foot_of_roost(Screen { width, height })
+    }
+  }
+}
+
 test "the arrow keys and Space dive the falcon into the flock, even after a click on a button" {
   set_time_limit(15m)
   tab = open_marsh(address: "/?birds=1000")
