@@ -10,7 +10,9 @@ skim the reeds to put up the birds that have settled, until it's too dark to hun
 evening begins.
 
 A window of any shape shows every place where a bird can roost, and at least 95% of the flock while
-the falcon is left alone. The reeds that run on past its edges are only scenery.
+the falcon is left alone. The reeds that run on past its edges are only scenery. In a window that's
+at least 320 wide and half again as tall, the toolbar lies below the roost, on nearer reeds, and the
+close-up lies above it.
 
     stet run    # serves it at http://127.0.0.1:8080, for a browser that has WebGPU
 

@@ -33,7 +33,7 @@ canvas { cursor: crosshair; outline: none; }
 }
 
 @media (max-width: 46rem) and (orientation: portrait) {
-  .invitation { bottom: 46%; font-size: 0.85rem; }
+  .invitation { font-size: 0.85rem; }
   .captions { flex-direction: column; }
   .captions dl div { text-align: left; }
 }

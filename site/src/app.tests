@@ -334,6 +334,15 @@ test "on a phone, the toolbar lies below the roost" {
   expect open_on(phone, false).bounding_box(css(".toolbar")).y > foot_of_roost(phone)
 }
 
+test "on a phone, sunlit reeds stand below the roost, all the way down" {
+  set_time_limit(15m)
+  tab = open_on(phone, false)
+  for y in [700.0, 735.0, 770.0] {
+    row = List.filled_by(40, k => tab.color_at(css("canvas"), 220.0 + F64(k) * 2.0, y))
+    expect row.count(color => color.r > color.b + 25) > 5 and row.count(color => color.r < 60) > 5
+  }
+}
+
 // A touch screen has larger buttons, and a window that's wide enough has their labels.
 test "in any tall window, the toolbar lies below the roost" {
   set_time_limit(30m)

@@ -35,9 +35,13 @@ fn perches() -> List<Vec2> {
   reeds.bed().flat_map(reed => List.filled_by(16, place => reed.perch(u32(place), 0)))
 }
 
-pub fn highest_perch() -> Vec2 { perches().min_by(at => at.y) else panic("the bed has places") }
+pub fn highest_perch() -> Vec2 {
+  perches().min_by(at => at.y) else panic("the bed has places")
+}
 
-pub fn lowest_perch() -> Vec2 { perches().max_by(at => at.y) else panic("the bed has places") }
+pub fn lowest_perch() -> Vec2 {
+  perches().max_by(at => at.y) else panic("the bed has places")
+}
 
 // A thousand birds that a dive has caught as they land, so that some are doing each thing.
 pub fn busy_flock() -> Flock {

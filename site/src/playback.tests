@@ -1,5 +1,6 @@
 import shading { vec2 }
 import ./camera
+import ./helpers { phone }
 
 // Plays frames of a twentieth of a second, while the page's count of flying birds stays the same.
 fn Playback.play(edit self, seconds: Int, edit choices: Choices, flying: Int) {
@@ -99,4 +100,24 @@ test "in a wide window, the falcon follows the pointer to the end of the reeds" 
   input.point(vec2(0.06, 0.9))
   show.fly(300, edit input, camera.wide_view(2.4))
   expect (show.evening.hunter.at - vec2(-118.3, 20.8)).length() < 13
+}
+
+test "on a phone, a dive at the leftmost or the lowest roosting bird puts up the birds there" {
+  set_time_limit(3m)
+  var show = Playback(World(1500, dusk: 0.7)), input = Controls()
+  show.fly(450, edit input, phone.view())
+  sitting = show.evening.starlings.birds.items().filter(one => one.intent is :roosting)
+  expect sitting.size == 1500
+
+  outward = each(vec2(-1, 0), vec2(0, 1))
+  target = sitting.max_by(one => one.at.dot(outward)) else panic("they've all landed")
+  input.point(phone.pixel_of(target.at) / vec2(390, 780))
+  input.press(:pointer(1))
+  while show.evening.starlings.birds.items()[target.number].intent is :roosting {
+    expect show.evening.dusk < 0.85
+    show.fly(1, edit input, phone.view())
+  }
+
+  show.fly(12, edit input, phone.view())
+  expect (show.evening.hunter.at - target.at).length() < 6
 }

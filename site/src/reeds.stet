@@ -38,7 +38,7 @@ fn Reed.new(k: Int, x: F32, row: F32) -> Reed {
     height: (3.6 + row * 0.2) * (0.7 + random(4 * k + 2) * 0.25 + vigor * 0.35),
     lean: random(4 * k + 3) * 0.2 - 0.07,
     shade: saturate(
-      0.42 + smoothstep(4, 0, row) * 0.4 + row * 0.015 - vigor * 0.4 + random(-k) * 0.2
+      0.42 + smoothstep(4, 0, row) * 0.4 + min(row, rows) * 0.015 - vigor * 0.4 + random(-k) * 0.2
     ),
   }
 }
@@ -51,16 +51,27 @@ pub fn bed() -> List<Reed> {
 }
 
 // The reeds that no bird uses, in the order that they're drawn.
-pub fn scenery() -> List<Reed> { flanks() + foreground() }
+pub fn scenery() -> List<Reed> { flanks() + near_rows() + foreground() }
 
 // These carry the bed on to each side in a wide window, and thin out as they go.
 fn flanks() -> List<Reed> {
   per_row = 180
-  List.filled_by(per_row * rows, n => {
+  List.filled_by(per_row * (rows + 6), n => {
     k = count + n
     out = (F32(n % per_row / 2) + random(4 * k)) / F32(per_row / 2)
     x = half_width + (marsh_half_width - half_width) * out * (0.6 + out * 0.4)
     Reed(k, side_of(k) * x, F32(n / per_row) + random(4 * k + 1))
+  })
+}
+
+// These carry it on to the bottom of a tall window. They're larger, so fewer are needed.
+fn near_rows() -> List<Reed> {
+  (per_row, row_count) = (240, 14)
+  List.filled_by(per_row * row_count, n => {
+    k = 2 * count + n
+    across = (F32(n % per_row) + random(4 * k)) / F32(per_row) * 2 - 1
+    nearness = (F32(n / per_row) + random(4 * k + 1)) / F32(row_count)
+    Reed(k, across * 76, rows + nearness * (18 + nearness * 38))
   })
 }
 
