@@ -2,7 +2,8 @@
 
 A hundred thousand starlings wheel over a reed bed at sunset, each watching its seven nearest
 neighbors. You are the falcon. Birds that see you dive roll sideways and show more wing, their
-neighbors copy them, and dark ripples run through the cloud ahead of you.
+neighbors copy them, and dark ripples run through the cloud ahead of you. They roll only at a falcon
+that's diving. One that's cruising just makes them swerve, or leave their reeds.
 
 As the birds tire, the boldest dip toward the reeds and think again. After a minute and a half or so
 some go through with it, and the rest pour after them in a funnel. You can break up the funnel, or
@@ -31,14 +32,8 @@ cancels any skip that came before it.
 
 A slow device can ask for fewer birds with `/?birds=20000`, in plain digits, and gets the nearest size
 from 1,000 to 100,000. `/?dusk=0.6` opens later in the evening, on a scale from 0 to 1. If the device
-asks for reduced motion, the page starts slow.
-
-## Questions for the owner
-
-- Should the shape of the cloud come from each bird's seven neighbors alone? Today they pass every
-  warning, but the large shapes owe a lot to things that all birds share (see "The code").
-- Should birds roll at a falcon that isn't diving? Today they only swerve, or leave their reeds.
-- Should an evening carry on if the browser takes its GPU away? Today it starts again.
+asks for reduced motion, the page starts slow. If the browser takes its GPU away, the evening starts
+again.
 
 ## The rules
 
@@ -83,6 +78,13 @@ didn't ask to be, or pushed off a place that it asks to keep.** These are in
 - It's only tested that tired birds follow sooner than they lead, and that a new evening doesn't
   begin by itself until the last bird is down.
 
+What's in the picture is only tested, and so is Skip to sunset.
+
+- Every roosting place is checked in windows of many shapes. In tall ones it's also checked against the
+  close-up and the toolbar, with and without a touch screen, at the browser's usual size of text.
+- The cloud is checked through a whole evening with 1,500 birds, and all along its route with 1,000.
+- Any order of skips, new evenings and fades is compared with a plain model of the rule.
+
 In windows of many shapes, tests check that the falcon comes to the pointer, and that the viewer can't
 fly it out of the picture for as long as three seconds. Tests also check that the page draws the sky,
 reeds, flock, ripples, falcon, funnel, roost, mist and close-up. Some indexes, sums and `require`
@@ -96,8 +98,8 @@ It has only been run on a software GPU, so its frame rate on a real one hasn't b
 It's all in site/src. Start with world.stet and flock.stet for what moves, and picture.stet for what's
 drawn. The world takes 30 steps a second, and a full flock has nine instants of warning in each.
 
-A bird's seven neighbors pass it every warning, steer it, and draw it down to land. The cloud's large
-shapes also owe a lot to three things that all birds share: a looping route with gusts
+Warnings pass only between a bird and its seven, which also steer it and draw it down to land. The
+cloud's large shapes also owe a lot to three things that all birds share: a looping route with gusts
 (wheeling.stet), a sense of how thick the flock is (crowding.stet), and the funnel's path
 (landing.stet). The falcon never catches anything, since no bird may be lost.
 
@@ -105,4 +107,4 @@ The page uses Stet's look, icons, tooltips and shortcuts. The flying keys have h
 because a shortcut reports a press and not how long a key is held.
 
     stet prove --thorough
-    stet test --thorough --scripts    # takes ten minutes or so, since it draws in software
+    stet test --thorough --scripts    # takes fifteen minutes or so, since it draws in software
