@@ -66,7 +66,7 @@ fn flanks() -> List<Reed> {
 
 // These carry it on to the bottom of a tall window. They're larger, so fewer are needed.
 fn near_rows() -> List<Reed> {
-  (per_row, row_count) = (240, 14)
+  (per_row, row_count) = (140, 14)
   List.filled_by(per_row * row_count, n => {
     k = 2 * count + n
     across = (F32(n % per_row) + random(4 * k)) / F32(per_row) * 2 - 1
