@@ -25,6 +25,7 @@ close-up lies above it.
 | Watch a warning spread | Slow motion, or S |
 | Go straight to the landing | Skip to sunset, or T |
 | Start again | New evening, or N |
+| Open or close the evening's reports | Field notes, or F. Escape closes them too |
 
 Skip to sunset hurries one evening. While an evening is fading out, at your asking or at the end of
 the night, it hurries the one that follows. At any other time after sunset it does nothing. New evening
@@ -34,6 +35,40 @@ A slow device can ask for fewer birds with `/?birds=20000`, in plain digits, and
 from 1,000 to 100,000. `/?dusk=0.6` opens later in the evening, on a scale from 0 to 1. If the device
 asks for reduced motion, the page starts slow. If the browser takes its GPU away, the evening starts
 again.
+
+## Dives and field notes
+
+The aim is to warn as many birds as you can without their seeing you, and the page says so until you
+have a best.
+
+A dive lasts from when the falcon starts diving until it stops, which is 1.2 seconds after you let go.
+A press before then is part of the same dive. Each evening numbers its dives from 1, the falcon's own
+included, and a dive is yours if you pressed at any time during it. A roll at the sight of the falcon
+belongs to the dive under way, and a copy belongs to the same dive as the roll that it copied, even if a
+later one has begun.
+
+Every dive gets a report, once its last warning has had time to fade. That's 1⅓ seconds after its end,
+at normal speed. Reports come in order and never change. The latest stays beside the counts, where it
+doesn't block a press, and a screen reader announces only yours. A bird counts once in a figure.
+
+| Figure | What it counts |
+|-|-|
+| Saw it | Birds that saw the dive while flying, even if they were too busy to roll |
+| Warned | Birds that rolled for it, and never saw it |
+| Unmoved | All the others, flying or roosting |
+| Longest chain | The most times that one of its rolls was passed on |
+| Put up | Birds that left a reed while it was under way. Each is also among the first three |
+
+Your best is the dive of yours that warned the most birds, and at least one. The earlier wins a tie. A
+report that sets a new best for the visit is marked "Best yet".
+
+Field notes has the evening's latest twenty reports, newest first, and how many there have been. It also
+has your best of the evening and of the visit, and how many birds have seen none of the reported dives.
+The evening goes on while it's open, and a press on it doesn't dive. In a window that's taller than it's
+wide, the report and the notes stay above the roost.
+
+When an evening begins, for whatever reason, the report goes, the notes start afresh, and any dive that
+hasn't been reported is dropped. Only the visit's best is kept, until the page is reloaded.
 
 ## The rules
 
