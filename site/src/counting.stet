@@ -4,24 +4,21 @@ import gpu
 
 const batch_size = 256
 
-// How many of the entries are empty, or how many aren't.
-pub fn count(entries: gpu.Buffer<u32?>, are_empty: Bool) -> gpu.Value<u32> {
+pub fn count<T: Plain>(entries: gpu.Buffer<T>, is_counted: fn(T) -> Bool) -> gpu.Value<u32> {
   require entries.size <= u32.max_value()
-  claim result.get() == entries.items().count(entry => (entry is none) == are_empty)
+  claim result.get() == entries.items().count(is_counted)
 
   batches = gpu.Buffer.filled_by(entries.size.ceil_div(batch_size), batch => {
-    count_batch(entries.items(), are_empty, batch)
+    count_batch(entries.items(), is_counted, batch)
   })
 
-  proof batches_add_up(entries.items(), are_empty, batches.items(), batches.size)
+  proof batches_add_up(entries.items(), is_counted, batches.items(), batches.size)
   gpu.Value.made_by(() => add_up(batches.items()))
 }
 
-fn count_batch(entries: [u32?], are_empty: Bool, batch: Size) -> u32 {
+fn count_batch<T>(entries: [T], is_counted: fn(T) -> Bool, batch: Size) -> u32 {
   from = batch * batch_size
-  u32(
-    entries[from..min(from + batch_size, entries.size)].count(entry => (entry is none) == are_empty)
-  )
+  u32(entries[from..min(from + batch_size, entries.size)].count(is_counted))
 }
 
 fn add_up(counts: [u32]) -> u32 {
@@ -33,12 +30,12 @@ fn add_up(counts: [u32]) -> u32 {
   total
 }
 
-proof fn batches_add_up(entries: [u32?], are_empty: Bool, batches: [u32], done: Size) {
+proof fn batches_add_up<T>(entries: [T], is_counted: fn(T) -> Bool, batches: [u32], done: Size) {
   require done <= batches.size == entries.size.ceil_div(batch_size)
-  require every batch, n in batches { n == count_batch(entries, are_empty, batch) }
+  require every batch, n in batches { n == count_batch(entries, is_counted, batch) }
   decreases done
   claim batches[..done].sum(n => Int(n))
-    == entries[..min(done * batch_size, entries.size)].count(entry => (entry is none) == are_empty)
+    == entries[..min(done * batch_size, entries.size)].count(is_counted)
 
-  if done > 0 { batches_add_up(entries, are_empty, batches, done - 1) }
+  if done > 0 { batches_add_up(entries, is_counted, batches, done - 1) }
 }

@@ -91,13 +91,13 @@ pub spec fn Roost.roosting(self) -> Int { @sitters.items().count(sitter => sitte
 pub fn Roost.count_flying(self) -> gpu.Value<u32> {
   claim result.get() == @flying()
 
-  counting.count(@perches, are_empty: true)
+  counting.count(@perches, perch => perch is none)
 }
 
 pub fn Roost.count_roosting(self) -> gpu.Value<u32> {
   claim result.get() == @roosting()
 
-  counting.count(@sitters, are_empty: false)
+  counting.count(@sitters, sitter => sitter is not none)
 }
 
 // The birds with no perch and the places with a bird on them add up to the whole flock.
