@@ -13,6 +13,15 @@ pub spec fn Roll.continues(self, earlier: Roll) -> Bool {
   @age >= earlier.age and @strength == earlier.strength
 }
 
+// A roll at the sight of the falcon has the full strength, and each copy has one less.
+pub fn Roll.times_passed_on(self, full_strength: u32) -> u32 { full_strength - @strength }
+
+// How long ago this roll's warning set out, since each copy takes one instant. It's only right
+// until the bird is rested.
+pub fn Roll.instants_since_sighting(self, full_strength: u32) -> u32 {
+  @age + @times_passed_on(full_strength)
+}
+
 pub type Rest = u32 where 1 <= it <= 1000
 
 // A warning fades out in the time that this many rests take.
@@ -41,6 +50,8 @@ pub fn Alarm.new(bird_count: Size, rest: Rest) -> Alarm {
     spare: gpu.Buffer.filled(bird_count, calm),
   }
 }
+
+pub fn Alarm.full_strength(self) -> u32 { @rest * rests_per_warning }
 
 // Whether this bird began a roll in the latest instant, and made it harder than `strength`.
 spec fn just_rolled_harder(rolls: [Roll], bird: Int, strength: Int) -> Bool {

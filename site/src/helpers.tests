@@ -1,7 +1,10 @@
+import gpu
 import shading { Camera2d, Vec2, vec2 }
+import ./alarm { Alarm, Attention }
 import ./camera
 import ./falcon { Aim }
 import ./flock { Flock }
+import ./neighbors
 import ./reeds
 import ./world { World }
 
@@ -56,4 +59,41 @@ pub fn busy_flock() -> Flock {
 // In a flock of that size a step has one instant, and a roll shows for the five after its first.
 pub fn is_mid_roll(starlings: Flock, number: Int) -> Bool {
   1 <= starlings.warnings.rolls.items()[number].age <= 5
+}
+
+// Birds in a row, each of which watches the one before it unless either is sitting. A test says
+// which of them see the falcon. As in a flock, a bird rests for ten steps.
+pub data Row {
+  instants: u32,
+  warnings: Alarm,
+  sightings: gpu.Buffer<Bool>,
+  perches: gpu.Buffer<u32?>,
+}
+
+pub fn Row.new(size: Size, instants: u32 = 1) -> Row {
+  flying: u32? = none
+  Row {
+    instants,
+    warnings: Alarm(size, instants * 10),
+    sightings: gpu.Buffer.filled(size, false),
+    perches: gpu.Buffer.filled(size, flying),
+  }
+}
+
+pub fn Row.sit(edit self, bird: Int) { @perches.edit_items((edit all) => { all[bird] = u32(bird) }) }
+
+pub fn Row.leave(edit self, bird: Int) { @perches.edit_items((edit all) => { all[bird] = none }) }
+
+pub fn Row.step(edit self, seen_by: [Int]) {
+  is_flying = @perches.items().map(perch => perch is none)
+  @sightings = gpu.Buffer.of(List.filled_by(is_flying.size, bird => {
+    is_flying[bird] and seen_by.has(bird)
+  }))
+  attention = List.filled_by(is_flying.size, bird => {
+    var watched = neighbors.alone
+    if bird > 0 and is_flying[bird] and is_flying[bird - 1] { watched[0] = u32(bird - 1) }
+    Attention { neighbors: watched, sees_falcon: @sightings.items()[bird] }
+  })
+
+  @warnings.advance_by(@instants, gpu.Buffer.of(attention))
 }
