@@ -27,18 +27,28 @@ fn Span.owns(self, roll: Roll, full_strength: u32) -> Bool {
   @ended <= roll.instants_since_sighting(full_strength) < @began
 }
 
-pub type Dive { marks: gpu.Buffer<Mark>, span: Span = Span {}, is_under_way: Bool = true }
+pub type Dive {
+  pub readonly number: Int,
+  pub readonly is_mine: Bool = false,
+  pub readonly is_under_way: Bool = true,
+  span: Span = Span {},
+  marks: gpu.Buffer<Mark>,
+}
 
 // `perches` are from before the dive's first step.
-pub fn Dive.new(perches: gpu.Buffer<u32?>) -> Dive {
+pub fn Dive.new(number: Int, perches: gpu.Buffer<u32?>) -> Dive {
   Dive {
+    number,
     marks: gpu.Buffer.filled_by(perches.size, bird => {
       Mark { is_sitting: perches.items()[bird] is not none }
     }),
   }
 }
 
-pub fn Dive.end(edit self) { @is_under_way = false }
+pub fn Dive.follow_falcon(edit self, is_diving: Bool, is_pressed: Bool) {
+  if not is_diving { @is_under_way = false }
+  if @is_under_way and is_pressed { @is_mine = true }
+}
 
 // Takes note of a step of the flock, which had this many instants in it.
 pub fn Dive.watch(
@@ -72,6 +82,8 @@ pub fn Dive.watch(
 
 // A warning loses strength in each instant, so by now the dive's last one has none left.
 pub fn Dive.has_died_away(self, warnings: Alarm) -> Bool { @span.ended >= warnings.full_strength() }
+
+pub fn Dive.was_seen_by(self, bird: Size) -> Bool { @marks.items()[bird].saw_it }
 
 pub fn Dive.figures(self) -> gpu.Value<Figures> {
   saw_it = counting.count(@marks, mark => mark.saw_it)

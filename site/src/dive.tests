@@ -11,7 +11,7 @@ test "a bird counts once, and as having seen the dive even if it was too busy to
   (a, c, e) = (0, 2, 4)
   var row = Row(5)
   row.sit(e)
-  var dive = Dive(row.perches)
+  var dive = Dive(1, row.perches)
   dive.follow(edit row, seen_by: [a])
   dive.follow(edit row, steps: 3)
   dive.follow(edit row, seen_by: [c])
@@ -27,7 +27,7 @@ test "a bird counts once, and as having seen the dive even if it was too busy to
 
 test "the longest chain is 0 if nobody copied" {
   var row = Row(3)
-  var dive = Dive(row.perches)
+  var dive = Dive(1, row.perches)
   dive.follow(edit row, seen_by: [2], steps: 30)
   expect dive.figures().get()
     == Figures { saw_it: 1, warned: 0, unmoved: 2, longest_chain: 0, put_up: 0 }
@@ -37,7 +37,7 @@ test "a bird is put up once, and only if it leaves a reed while the dive is unde
   (at_once, twice, too_late, sits_tight) = (0, 1, 2, 3)
   var row = Row(5)
   for bird in [at_once, too_late, sits_tight] { row.sit(bird) }
-  var dive = Dive(row.perches)
+  var dive = Dive(1, row.perches)
   row.leave(at_once)
   for _ in 0..2 {
     row.sit(twice)
@@ -46,7 +46,7 @@ test "a bird is put up once, and only if it leaves a reed while the dive is unde
     dive.follow(edit row)
   }
 
-  dive.end()
+  dive.follow_falcon(false, false)
   row.leave(too_late)
   dive.follow(edit row)
   expect dive.figures().get()
@@ -57,14 +57,14 @@ test "a bird is put up once, and only if it leaves a reed while the dive is unde
 test "a dive hasn't died away until its warning has gone as far as any can" {
   instants = u32(each(1, 2, 9))
   var row = Row(400, instants: instants)
-  var dive = Dive(row.perches)
+  var dive = Dive(1, row.perches)
 
   // The first bird rolls alone, again and again. Each roll comes an instant later in its step.
   row.sit(1)
   dive.follow(edit row, seen_by: [0])
   while row.warnings.rolls.items()[0].age > 0 { dive.follow(edit row, seen_by: [0]) }
   row.leave(1)
-  dive.end()
+  dive.follow_falcon(false, false)
 
   var steps = 0
   while not dive.has_died_away(row.warnings) {
