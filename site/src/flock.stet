@@ -35,7 +35,7 @@ pub type Flock {
   pub readonly warnings: Alarm,
   pub readonly nearest: gpu.Buffer<Nearest>,
   // Whether each bird saw the falcon dive in the latest step.
-  sightings: gpu.Buffer<Bool>,
+  pub readonly sightings: gpu.Buffer<Bool>,
   pub readonly roosting: Roost,
   pub readonly thickness: Crowding,
   // How many times farther apart the birds are than in a flock of full size.
@@ -120,7 +120,7 @@ fn Flock.sit_or_leave(edit self, threat: Threat, stems: gpu.Buffer<Reed>, time: 
   })
 }
 
-fn Flock.instants_per_step(self) -> u32 { @warnings.rest / steps_between_rolls }
+pub fn Flock.instants_per_step(self) -> u32 { @warnings.rest / steps_between_rolls }
 
 // A bird that began a roll in this step is in the air, and either saw the falcon or copied one of
 // its nearest. A rested bird in the air that saw the falcon did begin one.

@@ -1,6 +1,7 @@
 // One evening over the marsh.
 import gpu
 import shading { vec2 }
+import ./dive_log { DiveLog, Pending }
 import ./falcon { Aim, Falcon }
 import ./flock { BirdCount, Flock }
 import ./wheeling { Wheel }
@@ -27,6 +28,7 @@ pub type World {
   pub readonly stems: gpu.Buffer<Reed>,
   pub readonly starlings: Flock,
   pub readonly hunter: Falcon = Falcon(vec2(-42, -64)),
+  dives: DiveLog,
   is_hurried: Bool = false,
   seconds_of_night: F64 = 0.0,
 }
@@ -39,6 +41,7 @@ pub fn World.new(bird_count: BirdCount, dusk: F32 = 0, time: F64 = opening_secon
     dusk,
     stems: gpu.Buffer.of(reeds.bed() + reeds.scenery()),
     starlings: Flock(bird_count, Wheel { time: F32(time) }),
+    dives: DiveLog(bird_count),
   }
 }
 
@@ -68,8 +71,18 @@ pub fn World.step(edit self, aim: Aim?) {
   wheel = Wheel { time: F32(@time), dusk: @dusk }
   chosen = aim else falcon.instinct(F32(@time - opening_seconds), @dusk, wheel.center())
   @hunter.step(if @dusk < 1 { chosen } else { falcon.homeward }, step_seconds)
+  @dives.follow_falcon(@hunter.is_diving(), aim?.is_diving else false, @starlings.roosting.perches)
   @starlings.step(wheel, @hunter.threat(), @stems, step_seconds)
+  @dives.watch(
+    @starlings.warnings,
+    @starlings.instants_per_step(),
+    @starlings.sightings,
+    @starlings.roosting.perches,
+  )
 }
+
+// The reports that have fallen due since the last call, oldest first.
+pub fn World.take_reports(edit self) -> List<Pending> { @dives.take_pending() }
 
 fn World.pass_time(edit self, is_left_alone: Bool) {
   pace = if @is_hurried and @dusk < sunset {

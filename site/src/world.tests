@@ -1,5 +1,5 @@
 import ./bird { Bird }
-import ./helpers { Screen, phone, usual_screens }
+import ./helpers { PlainLog, Screen, phone, usual_screens }
 
 fn World.run(edit self, seconds: F64, aim: Aim? = none) {
   for _ in 0..(seconds / step_seconds).round().to_int_clamped(0, 99_999) { @step(aim) }
@@ -185,4 +185,82 @@ test "the flock parts around a diving falcon" {
 test "each evening takes up the time where the last left it, until that has grown large" {
   expect World(1000, time: 500.0).next_evening().time == 500.0
   expect World(1000, time: 3100.0).next_evening().time == opening_seconds
+}
+
+test "left alone, the falcon's first dive is reported within two seconds, and isn't mine" {
+  set_time_limit(3m)
+  var evening = World(2000)
+  evening.run(4.5)
+  expect evening.hunter.is_diving() and evening.take_reports().is_empty()
+
+  evening.run(2.0)
+  [first] = evening.take_reports() else panic("there has been one dive")
+  figures = first.figures.get()
+  expect first.number == 1 and not first.is_mine
+  expect 340 < figures.saw_it < 400 and figures.warned == 2000 - figures.saw_it
+  expect figures.unmoved == 0 and 40 < figures.longest_chain < 60 and figures.put_up == 0
+  expect first.unaware.get() == figures.warned
+}
+
+test "the falcon's own dive becomes mine if I press during it, but not if I only steer" {
+  set_time_limit(3m)
+  var evening = World(1000)
+  is_diving = each(true, false)
+  evening.run(4.0)
+  evening.step(Aim { at: vec2(0, -40), is_diving })
+  evening.run(3.0, aim: Aim { at: vec2(0, -40), is_diving: false })
+  expect evening.take_reports().map(it => (it.number, it.is_mine)) == [(1, is_diving)]
+}
+
+test "a held dive puts up most of a roost, and those that sit tight are unmoved" {
+  set_time_limit(3m)
+  var evening = World(1500, dusk: 0.7), have_flown = Set<Int>()
+  evening.run(15.0)
+  expect evening.roosting_count() == 1500
+
+  for tick in 0..240 {
+    evening.step(Aim { at: vec2(0, 18), is_diving: tick < 150 })
+    for bird, perch in evening.starlings.roosting.perches.items() {
+      if perch is none and evening.hunter.is_diving() { _ = have_flown.add(bird) }
+    }
+  }
+
+  [only] = evening.take_reports() else panic("there has been one dive")
+  figures = only.figures.get()
+  expect only.is_mine and 1000 < figures.put_up < 1500 and figures.put_up == have_flown.size
+  expect figures.saw_it + figures.warned + figures.unmoved == 1500
+  expect figures.unmoved >= 1500 - have_flown.size
+}
+
+// Presses that are 38 steps apart make dives that follow one another as closely as any can.
+test "a hunt's dives are reported as a plain log would report them, and change nothing" {
+  set_time_limit(5m)
+  var evening = World(1300, dusk: each(F32(0), 0.78)), plain = PlainLog(1300, 2)
+  var starlings = copy evening.starlings, hunter = copy evening.hunter
+  for tick in 0..400 {
+    aim = Aim {
+      at: vec2(4, if evening.dusk < 0.5 { -40 } else { 5 }),
+      is_diving: tick < 310 and tick % 38 == 0,
+    }
+
+    evening.step(aim)
+
+    // This falcon and this flock have no log.
+    hunter.step(aim, step_seconds)
+    wheel = Wheel { time: F32(evening.time), dusk: evening.dusk }
+    starlings.step(wheel, hunter.threat(), evening.stems, step_seconds)
+    expect hunter == evening.hunter and starlings.birds.items() == evening.starlings.birds.items()
+
+    plain.step(
+      hunter.is_diving(),
+      aim.is_diving,
+      starlings.nearest.items(),
+      starlings.sightings.items(),
+      starlings.roosting.perches.items(),
+    )
+  }
+
+  reports = evening.take_reports()
+  expect reports.size == 9 and reports.count(it => it.figures.get().warned > 20) >= 3
+  plain.expect_reports(reports)
 }
