@@ -9,14 +9,19 @@ canvas { position: fixed; inset: 0; width: 100%; height: 100%; touch-action: non
 main { --ink: #fff6ec; --serif: "Iowan Old Style", Palatino, Georgia, serif; color: var(--ink); user-select: none; }
 canvas { cursor: crosshair; outline: none; }
 
+.overlay {
+  --edge: 1.5rem; --glow: #ffc98f;
+  position: fixed; inset: 0; pointer-events: none; display: flex; flex-direction: column;
+}
+
 .captions {
-  position: fixed; inset: 0 0 auto; padding: 1.1rem 1.5rem; pointer-events: none;
+  padding: 1.1rem 1.5rem 0.6rem;
   display: flex; flex-wrap: wrap; justify-content: space-between; align-items: start; gap: 0.6rem 2rem;
   text-shadow: 0 1px 10px rgb(20 20 60 / 50%);
 }
 .captions h1 { margin: 0; font: 400 1.4rem/1.3 var(--serif); letter-spacing: 0.01em; }
 .captions .story { margin: 0; font: italic 0.95rem/1.5 var(--serif); color: inherit; }
-.captions dl { display: flex; gap: 0.75rem; margin: 0; }
+.captions dl { display: flex; gap: 0.75rem; margin: 0 0 0 auto; }
 .captions dl div { display: flex; flex-direction: column-reverse; width: 5.4rem; text-align: right; }
 .captions dt { font-size: 0.68rem; letter-spacing: 0.12em; text-transform: uppercase; color: inherit; }
 .captions dd { margin: 0; font: 1.2rem/1.5 var(--serif); font-variant-numeric: lining-nums tabular-nums; }
@@ -27,7 +32,26 @@ canvas { cursor: crosshair; outline: none; }
   font: italic 1.05rem/1.4 var(--serif); text-align: center;
 }
 
+.report {
+  align-self: end; box-sizing: border-box; width: min(22rem, 100vw - 2 * var(--edge));
+  margin: 0 var(--edge); padding: 0.45rem 0.7rem; border-radius: 0.7rem; background: rgb(22 14 28 / 72%);
+}
+.report h2 { margin: 0; font: 400 0.95rem/1.3 var(--serif); }
+.report dl { display: flex; justify-content: space-between; margin: 0.1rem 0 0; }
+.report dl div { display: flex; flex-direction: column-reverse; }
+.report dt { font-size: 0.72rem; line-height: 1.3; color: inherit; white-space: nowrap; }
+.report dd { margin: 0; font: 1.05rem/1.3 var(--serif); font-variant-numeric: lining-nums tabular-nums; }
+.report .aim { margin: 0; font: italic 0.8rem/1.3 var(--serif); }
+.report dl + .aim { margin-top: 0.3rem; }
+.overlay small { font: italic 0.8rem/1 var(--serif); color: inherit; }
+.overlay .warned { color: var(--glow); }
+.overlay mark {
+  padding: 0.05rem 0.4rem; border-radius: 1rem; background: var(--glow); color: #160e1c;
+  font: 600 0.68rem/1 var(--font-sans); white-space: nowrap;
+}
+
 @media (max-height: 30rem) {
+  .overlay { --edge: 0.75rem; }
   .captions { padding: 0.5rem 1rem; zoom: 0.75; }
   .invitation { font-size: 0.85rem; }
 }
@@ -35,11 +59,18 @@ canvas { cursor: crosshair; outline: none; }
 @media (max-width: 46rem) and (orientation: portrait) {
   .invitation { font-size: 0.85rem; }
   .captions { flex-direction: column; }
+  .captions dl { margin: 0; }
   .captions dl div { text-align: left; }
+
+  /* The report stands to the left of the close-up. */
+  .report { align-self: start; width: min(11rem, 51vw - var(--edge)); padding-inline: 0.55rem; }
+  .report dl { flex-direction: column; }
+  .report dl div { flex-direction: row; justify-content: space-between; align-items: baseline; }
+  .report dd { font-size: 0.9rem; line-height: 1.15; }
 }
 
 .toolbar {
-  position: fixed; left: 1rem; bottom: 1rem; padding: 0.25rem;
+  position: fixed; left: 1rem; bottom: 1rem; padding: 0.25rem; pointer-events: auto;
   display: flex; gap: 0.15rem; border-radius: 2rem; background: rgb(22 14 28 / 72%);
 }
 .toolbar button { border-radius: 2rem; color: var(--ink); }

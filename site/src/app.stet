@@ -9,9 +9,12 @@ import ./camera
 import ./captions { Captions }
 import ./census { Census, Tally }
 import ./controls { Controls }
+import ./dive_log { Pending }
 import ./flock { BirdCount, full_size }
+import ./notes { Notes }
 import ./picture
 import ./playback { Choices, Playback }
+import ./reports { LatestReport }
 import ./toolbar { Tool, Toolbar }
 import ./world { World, step_seconds }
 
@@ -21,6 +24,7 @@ var screen: HTMLCanvasElement? = none
 var has_gpu: Bool? = none
 var input = Controls()
 var counts = Census { flying: flock_size() }
+var field_notes = Notes(flock_size())
 var dusk = starting_dusk()
 var choices = Choices { is_slow: Window.matches_media("(prefers-reduced-motion: reduce)") }
 
@@ -61,6 +65,7 @@ task play {
   run while @has_gpu == true and @screen is some(canvas)
 
   bird_count = flock_size()
+  begin_notes(bird_count)
   var show = Playback(World(bird_count, dusk: starting_dusk()))
   var last_frame = await Window.next_frame(), next_count = 0.0
   loop {
@@ -73,8 +78,9 @@ task play {
     graphics.resize_to_display(canvas, most_pixels: 3_000_000)
 
     view = camera.wide_view(F32(max(canvas.width, 1)) / F32(max(canvas.height, 1)))
-    show.fade(seconds, edit @choices, @counts.flying)
+    if show.fade(seconds, edit @choices, @counts.flying) { begin_notes(bird_count) }
     show.advance(seconds, @choices, edit @input, view)
+    for pending in show.take_reports() { note_dive(pending) }
     @is_before_sunset = show.evening.dusk < world.sunset
     picture.draw(canvas, show, view, @choices.has_binoculars)
 
@@ -99,6 +105,20 @@ fn show_counts(census: Census, bird_count: BirdCount) {
   proved require census.flying + census.roosting == bird_count
 
   @counts = census
+}
+
+action note_dive(pending: Pending) {
+  queue if running
+
+  dive_report = await pending.read()
+  unaware = await pending.unaware.read()
+  @field_notes.add(dive_report, unaware)
+}
+
+// A report that's still on its way from the GPU belongs to the evening before.
+fn begin_notes(bird_count: BirdCount) {
+  note_dive.stop()
+  @field_notes.begin_evening(bird_count)
 }
 
 fn follow(event: PointerEvent) {
@@ -143,13 +163,16 @@ view Page() {
       on.pointercancel={@input.release(:pointer(event.id))}
     ></canvas>
     if @has_gpu == true {
-      <Captions counts={@counts} dusk={@dusk} is_playing={@input.is_in_use()}/>
-      <Toolbar
-        has_binoculars={@choices.has_binoculars}
-        is_slow={@choices.is_slow}
-        can_hurry={@can_hurry}
-        on.use={use_tool(value)}
-      />
+      <div class="overlay">
+        <Captions counts={@counts} dusk={@dusk} is_playing={@input.is_in_use()}/>
+        <LatestReport notes={@field_notes}/>
+        <Toolbar
+          has_binoculars={@choices.has_binoculars}
+          is_slow={@choices.is_slow}
+          can_hurry={@can_hurry}
+          on.use={use_tool(value)}
+        />
+      </div>
     }
     if @has_gpu == false {
       <p class="notice" role="alert">"This page needs a browser that has WebGPU."</p>

@@ -55,7 +55,7 @@ fn patch(tab: BrowserTab, x: F64, y: F64) -> Int {
 
 // The numbers of birds that are flying, roosting and rolling.
 fn counts_shown(tab: BrowserTab) -> List<Int> {
-  tab.texts(css("dd")).filter_map(text => text.replace(",", "").to_int())
+  tab.texts(css(".captions dd")).filter_map(text => text.replace(",", "").to_int())
 }
 
 test "a browser with no GPU is told what it needs" {
@@ -83,9 +83,9 @@ test "a bed of sunlit reeds stands in front of the water" {
 test "a cloud of starlings darkens the middle of the sky" {
   set_time_limit(15m)
   tab = open_marsh(address: "/")
-  expect tab.texts(css("dt")).map(label => label.lower_ascii())
+  expect tab.texts(css(".captions dt")).map(label => label.lower_ascii())
     == ["flying", "roosting", "in a roll"]
-  expect tab.texts(css("dd")) == ["100,000", "0", "0"]
+  expect tab.texts(css(".captions dd")) == ["100,000", "0", "0"]
   expect tab.is_visible("Each bird is watching its seven nearest neighbors.")
   expect 60 < shade(tab, 5.0, -42.0) < 160
   expect shade(tab, 5.0, -8.0) > 170 and shade(tab, 50.0, -42.0) > 170
@@ -471,4 +471,104 @@ test "the counts are right before their first reading" {
   tab.hide()
   tab.visit("/?birds=1234")
   expect counts_shown(tab) == [1234, 0, 0]
+}
+
+const aim = "Aim to warn as many birds as you can without their seeing you."
+
+// These tests read only the words that lie over the picture, so it isn't drawn.
+fn open_undrawn(address: Str, screen: Screen = Screen { width: 960, height: 600 }) -> BrowserTab {
+  tab = open_blank_tab()
+  tab.add_gpu()
+  tab.resize(screen.width, screen.height)
+  tab.set_frame_rate(20)
+  tab.visit(address)
+  tab.set_gpu_drawing(false)
+  tab
+}
+
+fn click_sky(tab: BrowserTab) {
+  tab.pointer_down()
+  tab.pointer_up()
+}
+
+fn report_title(tab: BrowserTab) -> Text { tab.texts(css(".report h2")).join("") }
+
+fn figures_shown(tab: BrowserTab) -> List<Int> {
+  tab.texts(css(".report dd")).filter_map(text => text.replace(",", "").to_int())
+}
+
+fn announced(tab: BrowserTab) -> Text { tab.texts(css("main [role=status]")).join("") }
+
+test "the falcon's own dive is reported, but isn't announced or a best" {
+  set_time_limit(15m)
+  tab = open_undrawn("/?birds=2000")
+  wait(4s)
+  expect report_title(tab) == "" and tab.is_visible(aim)
+
+  wait(2600ms)
+  expect report_title(tab) == "Dive 1 the falcon’s own"
+  expect tab.texts(css(".report dt")) == ["Saw it", "Warned", "Unmoved", "Longest chain", "Put up"]
+  [saw_it, warned, 0, chain, 0] = figures_shown(tab) else panic("some birds weren't warned")
+  expect 340 < saw_it < 400 and saw_it + warned == 2000 and 40 < chain < 60
+  expect announced(tab) == "" and tab.is_visible(aim)
+}
+
+test "a dive that nobody sees is reported, and a second click is part of it until it has stopped" {
+  set_time_limit(15m)
+  tab = open_undrawn("/?birds=2000")
+  tab.point_at(css("canvas"), 1.0, 1.0)
+  wait(3s)
+  click_sky(tab)
+  gap = each(1s, 1500ms)
+  wait(gap)
+  click_sky(tab)
+  wait(3200ms)
+
+  number = if gap == 1s { 1 } else { 2 }
+  expect report_title(tab) == "Dive {number} yours" and figures_shown(tab) == [0, 0, 2000, 0, 0]
+  expect announced(tab)
+    == "Your dive {number}: Saw it 0, Warned 0, Unmoved 2,000, Longest chain 0, Put up 0."
+  expect tab.is_visible(aim)
+}
+
+// Holds a dive for long enough to reach the flock from where the falcon starts.
+fn dive_into_flock(tab: BrowserTab) {
+  tab.point_at(css("canvas"), 480.0, 200.0)
+  tab.pointer_down()
+  wait(500ms)
+  tab.pointer_up()
+}
+
+test "a best is marked and announced, and a press on its report dives" {
+  set_time_limit(15m)
+  tab = open_undrawn("/?birds=1000")
+  dive_into_flock(tab)
+  wait(3200ms)
+  expect report_title(tab) == "Dive 1 yours Best yet" and not tab.is_visible(aim)
+  expect announced(tab).starts_with("Your dive 1: Saw it") and announced(tab).ends_with("Best yet.")
+
+  box = tab.bounding_box(css(".report"))
+  tab.point_at(css("canvas"), box.x + box.width / 2.0, box.y + box.height / 2.0)
+  click_sky(tab)
+  wait(3200ms)
+  expect report_title(tab).starts_with("Dive 2 yours")
+}
+
+test "a new evening drops the report and any dive that's still open, and counts from 1 again" {
+  set_time_limit(15m)
+  tab = open_undrawn("/?birds=1000")
+  dive_into_flock(tab)
+  wait(3200ms)
+  expect report_title(tab) == "Dive 1 yours Best yet"
+
+  click_sky(tab)
+  wait(100ms)
+  if each(true, false) { tab.press("n") } else { tab.lose_gpu(missing_for: 1s) }
+  wait(1s)
+  always(() => report_title(tab) == "" and not tab.is_visible(aim), () => wait(4s))
+  expect announced(tab) == ""
+
+  click_sky(tab)
+  wait(3200ms)
+  expect report_title(tab).starts_with("Dive 1 yours")
 }

@@ -82,9 +82,13 @@ pub fn Row.new(size: Size, instants: u32 = 1) -> Row {
   }
 }
 
-pub fn Row.sit(edit self, bird: Int) { @perches.edit_items((edit all) => { all[bird] = u32(bird) }) }
+pub fn Row.sit(edit self, bird: Int) {
+  @perches.edit_items((edit all) => { all[bird] = u32(bird) })
+}
 
-pub fn Row.leave(edit self, bird: Int) { @perches.edit_items((edit all) => { all[bird] = none }) }
+pub fn Row.leave(edit self, bird: Int) {
+  @perches.edit_items((edit all) => { all[bird] = none })
+}
 
 pub fn Row.watched(self) -> List<Nearest> {
   List.filled_by(@perches.size, bird => {
@@ -97,9 +101,8 @@ pub fn Row.watched(self) -> List<Nearest> {
 fn Row.is_flying(self, bird: Int) -> Bool { @perches.items()[bird] is none }
 
 pub fn Row.step(edit self, seen_by: [Int]) {
-  @sightings = gpu.Buffer.of(List.filled_by(@perches.size, bird => {
-    @is_flying(bird) and seen_by.has(bird)
-  }))
+  @sightings =
+    gpu.Buffer.of(List.filled_by(@perches.size, bird => { @is_flying(bird) and seen_by.has(bird) }))
   watched = @watched()
   attention = List.filled_by(watched.size, bird => {
     Attention { neighbors: watched[bird], sees_falcon: @sightings.items()[bird] }
@@ -172,13 +175,16 @@ pub fn PlainLog.step(
 fn PlainLog.next_roll(self, bird: Int, watched: Nearest, sees_falcon: Bool) -> PlainRoll {
   own = @rolls[bird]
   if @now - own.began_at <= @instants * 10 { return own }
-  if sees_falcon { return PlainRoll { began_at: @now, dive: @dives.size, chain: 0 } }
+  if sees_falcon {
+    return PlainRoll { began_at: @now, dive: @dives.size, chain: 0 }
+  }
 
   copied = watched
-    .filter(other => other < @rolls.size)
-    .map(other => @rolls[other])
-    .filter(roll => roll.began_at == @now - 1 and roll.chain + 1 < @instants * 40)
-    .min_by(roll => roll.chain) else return own
+      .filter(other => other < @rolls.size)
+      .map(other => @rolls[other])
+      .filter(roll => roll.began_at == @now - 1 and roll.chain + 1 < @instants * 40)
+      .min_by(roll => roll.chain)
+    else return own
   PlainRoll { began_at: @now, dive: copied.dive, chain: copied.chain + 1 }
 }
 
@@ -194,6 +200,7 @@ pub fn PlainLog.expect_reports(self, reports: [Pending]) {
       longest_chain: u32(plain.longest_chain),
       put_up: u32(plain.put_up.size),
     }
+
     expect reports[k].unaware.get()
       == birds.count(bird => not @dives[..k + 1].any(earlier => earlier.saw_it.has(bird)))
   }

@@ -1,6 +1,7 @@
 // Plays one evening after another in the viewer's time, with a fade between them.
 import shading { Camera2d }
 import ./controls { Controls }
+import ./dive_log { Pending }
 import ./world { World, step_seconds }
 
 const fade_seconds = 0.8
@@ -26,17 +27,21 @@ pub fn Playback.new(take evening: World) -> Playback { Playback { evening } }
 // Frames fall between steps, so they show the world this many seconds before its latest one.
 pub fn Playback.lag(self) -> F32 { F32(step_seconds - @unspent) }
 
-pub fn Playback.fade(edit self, seconds: F64, edit choices: Choices, flying: Int) {
+pub fn Playback.take_reports(edit self) -> List<Pending> { @evening.take_reports() }
+
+// Returns true if a new evening has begun.
+pub fn Playback.fade(edit self, seconds: F64, edit choices: Choices, flying: Int) -> Bool {
   proved require @evening.starlings.roosting.is_in_agreement()
   claim @evening.starlings.accounts_for(old @evening.starlings.birds.size)
 
   if @evening.is_over(flying) and not choices.is_fading_out { choices.ask_for_new_evening() }
   change = if choices.is_fading_out { -seconds } else { seconds }
   @light = (@light + change / fade_seconds).clamp(0.0, 1.0)
-  if choices.is_fading_out and @light == 0.0 {
-    @evening = @evening.next_evening()
-    choices.is_fading_out = false
-  }
+  if not choices.is_fading_out or @light != 0.0 { return false }
+
+  @evening = @evening.next_evening()
+  choices.is_fading_out = false
+  true
 }
 
 pub fn Playback.advance(

@@ -6,7 +6,7 @@ import ./helpers { phone }
 fn Playback.play(edit self, seconds: Int, edit choices: Choices, flying: Int) {
   var input = Controls()
   for _ in 0..seconds * 20 {
-    @fade(0.05, edit choices, flying)
+    _ = @fade(0.05, edit choices, flying)
     @advance(0.05, choices, edit input, camera.wide_view(1.6))
   }
 }
@@ -68,7 +68,8 @@ test "just the evenings that were asked for are hurried, whatever the order of a
       }
       :frame => {
         light = show.light
-        show.fade(0.3, edit choices, 0)
+        has_begun = show.fade(0.3, edit choices, 0)
+        expect has_begun == (show.light == 0.0)
         if show.light < light { hopes.is_fading = true }
         if show.light == 0.0 { hopes = Hopes { hurries_this: hopes.hurries_next } }
 
