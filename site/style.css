@@ -10,8 +10,8 @@ main { --ink: #fff6ec; --serif: "Iowan Old Style", Palatino, Georgia, serif; col
 canvas { cursor: crosshair; outline: none; }
 
 .overlay {
-  --edge: 1.5rem; --glow: #ffc98f;
-  position: fixed; inset: 0; pointer-events: none; display: flex; flex-direction: column;
+  --edge: 1.5rem; --glow: #ffc98f; --night: #281c2e;
+  position: fixed; inset: 0 0 5rem; pointer-events: none; display: flex; flex-direction: column;
 }
 
 .captions {
@@ -43,6 +43,27 @@ canvas { cursor: crosshair; outline: none; }
 .report dd { margin: 0; font: 1.05rem/1.3 var(--serif); font-variant-numeric: lining-nums tabular-nums; }
 .report .aim { margin: 0; font: italic 0.8rem/1.3 var(--serif); }
 .report dl + .aim { margin-top: 0.3rem; }
+
+.field-notes {
+  align-self: start; box-sizing: border-box; width: min(26rem, 100% - 2 * var(--edge)); min-height: 0;
+  margin: 0.4rem var(--edge) 0; padding: 0.55rem 0.7rem; border-radius: 0.7rem; background: var(--night);
+  position: relative; overflow-y: auto; scrollbar-width: thin; pointer-events: auto;
+}
+.field-notes h2 { margin: 0; font: 400 1.05rem/1.3 var(--serif); }
+.field-notes dl { display: grid; grid-template-columns: auto 1fr; align-items: baseline; gap: 0.1rem 0.7rem; margin: 0.3rem 0; }
+.field-notes dt { font-size: 0.72rem; color: inherit; }
+.field-notes dd { margin: 0; font: 0.9rem/1.3 var(--serif); font-variant-numeric: lining-nums; }
+.field-notes .reports { border: 0; border-radius: 0; background: none; overflow: visible; }
+.field-notes table { width: 100%; min-width: 0; table-layout: auto; }
+.field-notes :is(tr, th, td) { --row-background: transparent; height: auto; background: none; color: inherit; }
+.field-notes :is(th, td) { padding: 0.2rem 0 0.2rem 0.35rem; border-color: rgb(255 246 236 / 16%); }
+.field-notes :is(th, td):first-child { padding-left: 0; white-space: normal; }
+.field-notes th {
+  position: sticky; top: -0.55rem; background: var(--night);
+  font: 0.68rem/1.15 var(--font-sans); white-space: normal; vertical-align: bottom;
+}
+.field-notes td { font: 0.82rem/1.25 var(--serif); font-variant-numeric: lining-nums tabular-nums; }
+
 .overlay small { font: italic 0.8rem/1 var(--serif); color: inherit; }
 .overlay .warned { color: var(--glow); }
 .overlay mark {
@@ -50,8 +71,30 @@ canvas { cursor: crosshair; outline: none; }
   font: 600 0.68rem/1 var(--font-sans); white-space: nowrap;
 }
 
-@media (max-height: 30rem) {
+/* The notes go under the title, across from the report. */
+@media (min-width: 41rem) and (orientation: landscape), (width > 46rem) {
+  .overlay { display: grid; grid-template: auto minmax(0, 1fr) / minmax(0, 1fr) auto; }
+  .captions { grid-column: 1 / 3; }
+  .report { grid-area: 2 / 2; align-self: start; width: min(22rem, 46vw); margin-left: 0.4rem; }
+  .field-notes { grid-area: 2 / 1; width: min(26rem, 100% - var(--edge)); max-height: 100%; margin-block: 0; }
+}
+
+/* The notes would cover half of the invitation. */
+@media (orientation: landscape) {
+  .overlay:has(.field-notes) .invitation { display: none; }
+}
+
+/* The highest roosting place is never more than 40% of the width from the foot of such a window. */
+@media (orientation: portrait) {
+  .overlay { bottom: 41vw; }
+}
+
+@media (max-height: 30rem), (max-width: 23rem) {
   .overlay { --edge: 0.75rem; }
+  .report dd { font-size: 0.9rem; }
+}
+
+@media (max-height: 30rem) {
   .captions { padding: 0.5rem 1rem; zoom: 0.75; }
   .invitation { font-size: 0.85rem; }
 }
@@ -62,11 +105,15 @@ canvas { cursor: crosshair; outline: none; }
   .captions dl { margin: 0; }
   .captions dl div { text-align: left; }
 
-  /* The report stands to the left of the close-up. */
-  .report { align-self: start; width: min(11rem, 51vw - var(--edge)); padding-inline: 0.55rem; }
-  .report dl { flex-direction: column; }
-  .report dl div { flex-direction: row; justify-content: space-between; align-items: baseline; }
-  .report dd { font-size: 0.9rem; line-height: 1.15; }
+  .report { align-self: start; }
+
+  /* The report stands to the left of the close-up, unless the notes need its height. */
+  .overlay:not(:has(.field-notes)) {
+    .report { width: min(11rem, 51vw - var(--edge)); padding-inline: 0.55rem; }
+    .report dl { flex-direction: column; }
+    .report dl div { flex-direction: row; justify-content: space-between; align-items: baseline; }
+    .report dd { font-size: 0.9rem; line-height: 1.15; }
+  }
 }
 
 .toolbar {

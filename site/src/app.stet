@@ -14,7 +14,7 @@ import ./flock { BirdCount, full_size }
 import ./notes { Notes }
 import ./picture
 import ./playback { Choices, Playback }
-import ./reports { LatestReport }
+import ./reports { FieldNotes, LatestReport }
 import ./toolbar { Tool, Toolbar }
 import ./world { World, step_seconds }
 
@@ -25,6 +25,7 @@ var has_gpu: Bool? = none
 var input = Controls()
 var counts = Census { flying: flock_size() }
 var field_notes = Notes(flock_size())
+var shows_notes = false
 var dusk = starting_dusk()
 var choices = Choices { is_slow: Window.matches_media("(prefers-reduced-motion: reduce)") }
 
@@ -131,6 +132,7 @@ fn use_tool(tool: Tool) {
     :slow_motion => @choices.is_slow = not @choices.is_slow
     :sunset => if @can_hurry { @choices.skips_to_sunset = true }
     :new_evening => @choices.ask_for_new_evening()
+    :field_notes => @shows_notes = not @shows_notes
   }
 }
 
@@ -141,6 +143,7 @@ view Page() {
     class="dark"
     on.keydown={
       @input.key_down(event.key)
+      if event.key == "Escape" { @shows_notes = false }
       if @listener.press(event, toolbar.commands()) is some(tool) and not event.repeat {
         use_tool(tool)
       }
@@ -170,8 +173,10 @@ view Page() {
           has_binoculars={@choices.has_binoculars}
           is_slow={@choices.is_slow}
           can_hurry={@can_hurry}
+          shows_notes={@shows_notes}
           on.use={use_tool(value)}
         />
+        if @shows_notes { <FieldNotes notes={@field_notes}/> }
       </div>
     }
     if @has_gpu == false {

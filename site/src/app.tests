@@ -1,5 +1,5 @@
-import test_tabs { BrowserTab, TestColor, css, open_blank_tab, open_tab, wait }
-import ./helpers { Screen, lowest_perch, phone }
+import test_tabs { BoundingBox, BrowserTab, TestColor, css, open_blank_tab, open_tab, role, wait }
+import ./helpers { Screen, highest_perch, lowest_perch, phone }
 
 with test_tabs
 
@@ -571,4 +571,144 @@ test "a new evening drops the report and any dive that's still open, and counts 
   click_sky(tab)
   wait(3200ms)
   expect report_title(tab).starts_with("Dive 1 yours")
+}
+
+// The best of the evening and of the visit, and the birds that have seen no dive.
+fn summary(tab: BrowserTab) -> List<Text> { tab.texts(css(".field-notes dd")) }
+
+fn are_notes_open(tab: BrowserTab) -> Bool { tab.is_visible(css(".field-notes")) }
+
+test "the notes start closed, F or their button opens and closes them, and Escape closes them" {
+  set_time_limit(15m)
+  tab = open_undrawn("/?birds=1000")
+  for is_open in [true, false] {
+    expect are_notes_open(tab) != is_open
+    tab.press("f")
+    expect tab.attribute(role(:button, "Field notes"), "aria-pressed") == "{is_open}"
+  }
+
+  for is_open in [true, false, true] {
+    tab.click(role(:button, "Field notes"))
+    expect are_notes_open(tab) == is_open
+  }
+
+  wait(500ms)  // The button's tooltip is showing by now.
+  for _ in 0..2 {
+    tab.press("escape")
+    expect not are_notes_open(tab)
+  }
+}
+
+test "the notes follow the evening while they're open" {
+  set_time_limit(15m)
+  tab = open_undrawn("/?birds=2000")
+  tab.press("f")
+  wait(7s)
+  expect tab.texts(css(".field-notes h2")) == ["Field notes 1 dive this evening"]
+  expect tab.texts(css("th")) == ["Dive", "Saw it", "Warned", "Unmoved", "Longest chain", "Put up"]
+
+  figures = tab.texts(css(".report dd"))
+  expect tab.texts(css("td")) == ["Dive 1 the falcon’s own"] + figures
+  expect summary(tab) == ["None yet", "None yet", "{figures[1]} birds"]
+}
+
+test "the notes keep only the visit's best when an evening begins, and nothing after a reload" {
+  set_time_limit(15m)
+  tab = open_undrawn("/?birds=1000")
+  tab.press("f")
+  dive_into_flock(tab)
+  wait(3200ms)
+  warned = figures_shown(tab)[1]
+  best = "{warned} warned, dive 1"
+  expect warned > 0 and summary(tab)[..2] == [best, best]
+
+  click_sky(tab)
+  wait(100ms)
+  if each(true, false) { tab.press("n") } else { tab.lose_gpu(missing_for: 1s) }
+  wait(4s)
+  expect tab.texts(css(".field-notes h2")) == ["Field notes no dives this evening"]
+  expect tab.count(css("td")) == 0
+  expect summary(tab) == ["None yet", "{best} of an earlier evening", "1,000 birds"]
+
+  tab.reload()
+  tab.press("f")
+  expect summary(tab) == ["None yet", "None yet", "1,000 birds"]
+}
+
+fn bottom_of(box: BoundingBox) -> F64 { box.y + box.height }
+
+// Nothing that lies over the picture sticks out of the window, or covers another part or the roost.
+fn expect_tidy_above_roost(tab: BrowserTab, screen: Screen) {
+  tab.resize(screen.width, screen.height)
+  boxes = tab.bounding_boxes(css("hgroup, .captions dl, .report, .field-notes, .toolbar button"))
+  expect boxes.size == if are_notes_open(tab) { 9 } else { 8 }
+  for box in boxes {
+    expect box.x >= 0.0 and box.x + box.width <= F64(screen.width)
+    expect bottom_of(box) <= F64(screen.height) and boxes.count(other => other.overlaps(box)) == 1
+  }
+
+  for box in tab.bounding_boxes(css(".report, .field-notes")) {
+    expect bottom_of(box) < F64(screen.pixel_of(highest_perch()).y)
+  }
+}
+
+fn expect_every_report_in_reach(tab: BrowserTab) {
+  panel = tab.bounding_box(css(".field-notes"))
+  expect not tab.overflows_horizontally(css(".field-notes"))
+  tab.scroll_by(css(".field-notes"), 0.0, -5000.0)
+
+  var reached = Set<Int>()
+  for _ in 0..30 {
+    top = max(panel.y, bottom_of(tab.bounding_box(css("th:first-child"))))
+    for k, row in tab.bounding_boxes(css("tbody tr")) {
+      if row.y >= top - 1.0 and bottom_of(row) <= bottom_of(panel) { _ = reached.add(k) }
+    }
+
+    tab.scroll_by(css(".field-notes"), 0.0, 40.0)
+  }
+
+  expect reached.size == 20
+}
+
+// None of these dives is seen, so the report is at its tallest, with the aim below it.
+test "in tall windows, twenty reports are in reach and clear of the roost, and take no dive" {
+  set_time_limit(30m)
+  tab = open_on(phone, each(true, false))
+  tab.set_gpu_drawing(false)
+  tab.set_frame_rate(15)
+  tab.point_at(css("canvas"), 1.0, 1.0)
+  wait(2s)
+  for _ in 0..21 {
+    click_sky(tab)
+    wait(1400ms)
+  }
+
+  wait(2s)
+  for _ in 0..2 {
+    for width in [u16(320), 360, 390, 480, 736, 740, 800, 1400] {
+      for height in [width * 3 / 2, width * 3 / 2 + 1, width * 2, width * 5] {
+        expect_tidy_above_roost(tab, Screen { width, height })
+      }
+    }
+
+    tab.press("f")
+  }
+
+  tab.press("f")
+  expect tab.texts(css(".field-notes h2")) == ["Field notes 21 dives this evening"]
+  expect tab.texts(css("td:first-child")) == List.filled_by(20, k => "Dive {21 - k} yours")
+  for screen in [Screen { width: 320, height: 480 }, phone] {
+    tab.resize(screen.width, screen.height)
+    expect_every_report_in_reach(tab)
+  }
+
+  tab.click(css(".field-notes"))
+  wait(3s)
+  expect report_title(tab) == "Dive 21 yours"
+
+  tab.press("escape")
+  expect not are_notes_open(tab)
+  tab.press("space")
+  wait(3s)
+  expect report_title(tab).starts_with("Dive 22 yours")
 }

@@ -1,10 +1,12 @@
 // The field notes: an evening's reports, and the viewer's best dives.
+import fields
 import ./dive_log { Report }
 
 const reports_kept = 20
 
 // A report `is_best_yet` if it set a new best for the visit when it came.
 pub data Entry { report: Report, is_best_yet: Bool }
+pub Entry is fields.Fields
 
 // `latest` is newest first. `unaware` counts the birds that have seen none of the reported dives.
 pub type Notes {

@@ -1,4 +1,5 @@
-// How the page shows a dive's report.
+// How the page shows the latest report, and the field notes.
+import extra/data_table
 import ./dive { Figures }
 import ./dive_log { Report }
 import ./notes { Entry, Notes }
@@ -63,4 +64,46 @@ view Title(entry: Entry) {
   "Dive {entry.report.number} "
   <small>{whose(entry.report)}</small>
   if entry.is_best_yet { " " <mark>"Best yet"</mark> }
+}
+
+pub view FieldNotes(notes: Notes) {
+  live columns = [data_table.column("dive", "Dive", has_data: false)] + Figure.all.map(
+    figure => data_table.column(figure.name, figure.label, numeric: true, has_data: false)
+  )
+  live table = data_table.table(notes.latest, entry => "{entry.report.number}", @columns)
+  live dive_count = if notes.count == 0 {
+    "no dives"
+  } else {
+    notes.count.with_noun("dive", "dives")
+  }
+
+  // It takes the focus so that the keys can scroll it, but Space is still for diving.
+  <section class="field-notes" aria-label="Field notes" tabindex="0" on.keydown.space.prevent={}>
+    <h2>"Field notes " <small>"{@dive_count} this evening"</small></h2>
+    <dl>
+      <dt>"Best this evening"</dt>
+      <dd>{best_text(notes.evening_best, true)}</dd>
+      <dt>"Best this visit"</dt>
+      <dd>{best_text(notes.visit_best, notes.evening_best?.is_best_yet else false)}</dd>
+      <dt>"Have seen no dive"</dt>
+      <dd>{Int(notes.unaware).with_noun("bird", "birds")}</dd>
+    </dl>
+    if not notes.latest.is_empty() {
+      <data_table.Table table={@table} label="Latest reports" cards={false} class="reports">
+        view cell(entry, field) {
+          if Figure.from_name(field) is some(figure) {
+            <span class={figure.name}>{figure.text_in(entry.report.figures)}</span>
+          } else {
+            <Title entry={entry}/>
+          }
+        }
+      </data_table.Table>
+    }
+  </section>
+}
+
+fn best_text(best: Entry?, is_of_this_evening: Bool) -> Text {
+  report = best?.report else return "None yet"
+  evening = if is_of_this_evening { "" } else { " of an earlier evening" }
+  "{Figure.warned.text_in(report.figures)} warned, dive {report.number}{evening}"
 }

@@ -8,13 +8,20 @@ pub table Tool | label: Str       | key: shortcuts.Keys | tip: Str {
   slow_motion  | "Slow motion"    | "s"                 | "Watch a warning spread"
   sunset       | "Skip to sunset" | "t"                 | "Hurry on to when the birds come down"
   new_evening  | "New evening"    | "n"                 | "Begin again, with the sun up"
+  field_notes  | "Field notes"    | "f"                 | "See how this evening’s dives went"
 }
 
 pub fn commands() -> List<shortcuts.Command<Tool>> {
   Tool.all.map(tool => shortcuts.Command { id: tool, label: tool.label, keys: tool.key })
 }
 
-pub view Toolbar(has_binoculars: Bool, is_slow: Bool, can_hurry: Bool, on.use: Tool) {
+pub view Toolbar(
+  has_binoculars: Bool,
+  is_slow: Bool,
+  can_hurry: Bool,
+  shows_notes: Bool,
+  on.use: Tool,
+) {
   // Space presses the button that has the focus, so the falcon mustn't hear it.
   <footer class="toolbar" on.keydown={if event.key == " " { event.stop_propagation() }}>
     <ToolButton tool={:binoculars} aria-pressed={has_binoculars} on.click={on.use(:binoculars)}>
@@ -28,6 +35,9 @@ pub view Toolbar(has_binoculars: Bool, is_slow: Bool, can_hurry: Bool, on.use: T
     </ToolButton>
     <ToolButton tool={:new_evening} on.click={on.use(:new_evening)}>
       <Icon name={icons.rotate_ccw}/>
+    </ToolButton>
+    <ToolButton tool={:field_notes} aria-pressed={shows_notes} on.click={on.use(:field_notes)}>
+      <Icon name={icons.notebook_pen}/>
     </ToolButton>
   </footer>
   <tooltips.Tooltips/>
