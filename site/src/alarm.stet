@@ -77,6 +77,19 @@ fn Alarm.advance(edit self, attention: gpu.Buffer<Attention>) {
     }
   }
 
+  // A warning sets out at full strength, and loses just one with each copy.
+  claim every bird, roll in @rolls.items() {
+    if roll.age == 0 and seen[bird].sees_falcon {
+      roll.strength == @full_strength()
+    } else if roll.age == 0 {
+      any other in seen[bird].neighbors {
+        other < before.size
+          and before[other].age == 0
+          and before[other].strength == roll.strength + 1
+      }
+    }
+  }
+
   // A rested bird never misses the falcon, or a warning that has any strength left to pass on.
   claim every bird in 0..before.size {
     if before[bird].age >= @rest and @rolls.items()[bird].age != 0 {
@@ -113,9 +126,11 @@ pub fn Alarm.advance_by(edit self, instants: u32, attention: gpu.Buffer<Attentio
   spec before = old @rolls.items()
   claim @rolls.size == before.size and @rest == old @rest
   claim @follows_from(before, attention.items(), instants)
+  claim @spreads_from(before, attention.items().any(it => it.sees_falcon), instants)
 
   for done in 0..instants {
     invariant @follows_from(before, attention.items(), done)
+    invariant @spreads_from(before, attention.items().any(it => it.sees_falcon), done)
 
     @advance(attention)
   }
@@ -129,6 +144,23 @@ spec fn Alarm.follows_from(self, before: [Roll], seen: [Attention], instants: In
     } else {
       roll.continues(before[bird])
         and (instants == 0 or before[bird].age < @rest or not seen[bird].sees_falcon)
+    }
+  }
+}
+
+// How many instants ago the falcon was seen, by the bird that this roll's warning started from.
+pub spec fn Alarm.warning_age(self, roll: Roll) -> Int {
+  roll.age + @full_strength() - roll.strength
+}
+
+// Each roll that began in these instants is of a warning that set out in them, when the falcon was
+// seen, or of one that was already on its way and has aged by just that much.
+pub spec fn Alarm.spreads_from(self, before: [Roll], was_falcon_seen: Bool, instants: Int) -> Bool {
+  every roll in @rolls.items() {
+    if roll.age < instants {
+      (was_falcon_seen and @warning_age(roll) < instants) or any earlier in before {
+        earlier.age == 0 and @warning_age(roll) == @warning_age(earlier) + instants
+      }
     }
   }
 }

@@ -79,6 +79,7 @@ pub fn Flock.new(count: BirdCount, wheel: Wheel) -> Flock {
 pub fn Flock.step(edit self, wheel: Wheel, threat: Threat, stems: gpu.Buffer<Reed>, seconds: F32) {
   claim @accounts_for(old @birds.size)
   claim @rolled_by_the_rules(old @warnings.rolls.items())
+  claim @warnings_spread_from(old @warnings)
 
   // The neighbors that a bird copies are those that were found for it in this step.
   claim last neighbors.find returned found and identical(found, @nearest)
@@ -138,8 +139,18 @@ spec fn Flock.rolled_by_the_rules(self, before: [Roll]) -> Bool {
   }
 }
 
+pub spec fn Flock.warnings_spread_from(self, before: Alarm) -> Bool {
+  @warnings.rest == before.rest
+    and @warnings.spreads_from(
+      before.rolls.items(),
+      @sightings.items().has(true),
+      @instants_per_step(),
+    )
+}
+
 fn Flock.pass_warnings(edit self) {
   claim @rolled_by_the_rules(old @warnings.rolls.items())
+  claim @warnings_spread_from(old @warnings)
   claim identical(self, Flock { ..old self, warnings: @warnings, birds: @birds })
 
   // A proof can't follow a GPU's loop that has floats in it, so this one doesn't read the birds.
