@@ -14,11 +14,11 @@ pub spec fn Roll.continues(self, earlier: Roll) -> Bool {
 }
 
 // A roll at the sight of the falcon has the full strength, and each copy has one less.
-pub fn Roll.times_passed_on(self, full_strength: u32) -> u32 { full_strength - @strength }
+pub fn Roll.times_passed_on(self, full_strength: u32) -> Int { Int(full_strength) - @strength }
 
 // How long ago this roll's warning set out, since each copy takes one instant. It's only right
 // until the bird is rested.
-pub fn Roll.instants_since_sighting(self, full_strength: u32) -> u32 {
+pub fn Roll.instants_since_sighting(self, full_strength: u32) -> Int {
   @age + @times_passed_on(full_strength)
 }
 
@@ -40,7 +40,7 @@ pub type Alarm {
 } where rolls.size == spare.size
 
 pub fn Alarm.new(bird_count: Size, rest: Rest) -> Alarm {
-  claim result.rolls.size == bird_count
+  claim result.rolls.size == bird_count and result.is_within_strength()
   claim every roll in result.rolls.items() { roll.age == result.rest == rest }
 
   calm = Roll { age: rest, strength: 0 }
@@ -52,6 +52,10 @@ pub fn Alarm.new(bird_count: Size, rest: Rest) -> Alarm {
 }
 
 pub fn Alarm.full_strength(self) -> u32 { @rest * rests_per_warning }
+
+pub spec fn Alarm.is_within_strength(self) -> Bool {
+  @rolls.items().all(roll => roll.strength <= @full_strength())
+}
 
 // Whether this bird began a roll in the latest instant, and made it harder than `strength`.
 spec fn just_rolled_harder(rolls: [Roll], bird: Int, strength: Int) -> Bool {
@@ -127,10 +131,12 @@ pub fn Alarm.advance_by(edit self, instants: u32, attention: gpu.Buffer<Attentio
   claim @rolls.size == before.size and @rest == old @rest
   claim @follows_from(before, attention.items(), instants)
   claim @spreads_from(before, attention.items().any(it => it.sees_falcon), instants)
+  claim if old @is_within_strength() { @is_within_strength() }
 
   for done in 0..instants {
     invariant @follows_from(before, attention.items(), done)
     invariant @spreads_from(before, attention.items().any(it => it.sees_falcon), done)
+    invariant if old @is_within_strength() { @is_within_strength() }
 
     @advance(attention)
   }

@@ -9,7 +9,7 @@ import ./camera
 import ./captions { Captions }
 import ./census { Census, Tally }
 import ./controls { Controls }
-import ./dive_log { Pending }
+import ./dive_log { Pending, Report }
 import ./flock { BirdCount, full_size }
 import ./notes { Notes }
 import ./picture
@@ -71,7 +71,7 @@ task play {
   var last_frame = await Window.next_frame(), next_count = 0.0
   loop {
     // This holds from frame to frame, and from one evening to the next.
-    invariant show.evening.starlings.accounts_for(bird_count)
+    invariant show.evening.starlings.accounts_for(bird_count) and show.evening.has_sound_log()
 
     // A hidden tab gets no frames, so the gap is limited.
     now = await Window.next_frame()
@@ -81,7 +81,7 @@ task play {
     view = camera.wide_view(F32(max(canvas.width, 1)) / F32(max(canvas.height, 1)))
     if show.fade(seconds, edit @choices, @counts.flying) { begin_notes(bird_count) }
     show.advance(seconds, @choices, edit @input, view)
-    for pending in show.take_reports() { note_dive(pending) }
+    for pending in show.take_reports() { note_dive(pending, bird_count) }
     @is_before_sunset = show.evening.dusk < world.sunset
     picture.draw(canvas, show, view, @choices.has_binoculars)
 
@@ -108,11 +108,19 @@ fn show_counts(census: Census, bird_count: BirdCount) {
   @counts = census
 }
 
-action note_dive(pending: Pending) {
+action note_dive(pending: Pending, bird_count: BirdCount) {
   queue if running
+
+  proved require pending.figures.get().make_sense(bird_count)
 
   dive_report = await pending.read()
   unaware = await pending.unaware.read()
+  show_report(dive_report, unaware, bird_count)
+}
+
+fn show_report(dive_report: Report, unaware: u32, bird_count: BirdCount) {
+  proved require dive_report.figures.make_sense(bird_count)
+
   @field_notes.add(dive_report, unaware)
 }
 

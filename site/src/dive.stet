@@ -5,6 +5,11 @@ import ./counting
 
 pub data Figures { saw_it: u32, warned: u32, unmoved: u32, longest_chain: u32, put_up: u32 }
 
+// Every bird is in one of the first three figures, and a dive that nobody saw warns nobody.
+pub spec fn Figures.make_sense(self, bird_count: Int) -> Bool {
+  @saw_it + @warned + @unmoved == bird_count and (@saw_it > 0 or @warned == 0)
+}
+
 // What has happened to one bird in a dive. `chain` is the most times that a roll had been passed on
 // when this bird made it.
 data Mark {
@@ -34,9 +39,39 @@ pub type Dive {
   span: Span = Span {},
   marks: gpu.Buffer<Mark>,
 }
+  claim @span.ended <= @span.began and (@span.ended == 0 or not @is_under_way)
+  claim @marks.size <= u32.max_value()
+
+// Whether the dive was under way this many instants ago, counting from a moment that's `ahead`.
+spec fn Dive.was_under_way(self, ago: Int, ahead: Int) -> Bool {
+  ago < @span.began + ahead and (@is_under_way or ago >= @span.ended + ahead)
+}
+
+spec fn Dive.was_seen(self) -> Bool { @marks.items().any(mark => mark.saw_it) }
+
+// Unless somebody has seen the dive, nobody has rolled for it, and no warning of it is on its way.
+pub spec fn Dive.agrees_with(self, warnings: Alarm) -> Bool {
+  @marks.size == warnings.rolls.size
+    and (@was_seen()
+      or (@marks.items().all(mark => not mark.rolled) and every roll in warnings.rolls.items() {
+        roll.age > 0 or not @was_under_way(warnings.warning_age(roll), 0)
+      }))
+}
+
+// The same, when the flock has taken a step that the dive has yet to watch.
+pub spec fn Dive.is_a_step_behind(self, warnings: Alarm, instants: Int, sightings: [Bool]) -> Bool {
+  @marks.size == warnings.rolls.size
+    and (@was_seen()
+      or (@is_under_way and sightings.has(true))
+      or (@marks.items().all(mark => not mark.rolled) and every roll in warnings.rolls.items() {
+        roll.age >= instants or not @was_under_way(warnings.warning_age(roll), instants)
+      }))
+}
 
 // `perches` are from before the dive's first step.
 pub fn Dive.new(number: Int, perches: gpu.Buffer<u32?>) -> Dive {
+  require perches.size <= u32.max_value()
+
   Dive {
     number,
     marks: gpu.Buffer.filled_by(perches.size, bird => {
@@ -59,6 +94,22 @@ pub fn Dive.watch(
   perches: gpu.Buffer<u32?>,
 ) {
   require @marks.size == warnings.rolls.size == sightings.size == perches.size
+  claim if instants > 0 and (old self).is_a_step_behind(warnings, instants, sightings.items()) {
+    @agrees_with(warnings)
+  }
+
+  // It counts each roll whose warning set out while it was under way, and no other.
+  claim every bird, mark in @marks.items() {
+    roll = warnings.rolls.items()[bird]
+    is_its_own = roll.age < instants and @span.ended <= warnings.warning_age(roll) < @span.began
+    mark.rolled == ((old @marks.items())[bird].rolled or is_its_own)
+  }
+
+  // A bird that ever sees it stays among those that did, whether or not it rolls.
+  claim every bird, mark in @marks.items() {
+    mark.saw_it
+      == ((old @marks.items())[bird].saw_it or (@is_under_way and sightings.items()[bird]))
+  }
 
   @span.began += instants
   if not @is_under_way { @span.ended += instants }
@@ -75,7 +126,8 @@ pub fn Dive.watch(
     roll = warnings.rolls.items()[bird]
     if roll.age < instants and span.owns(roll, full_strength) {
       mark.rolled = true
-      mark.chain = max(mark.chain, roll.times_passed_on(full_strength))
+      chain = roll.times_passed_on(full_strength)
+      if chain > mark.chain { mark.chain = u32(chain) }
     }
   })
 }
@@ -86,6 +138,12 @@ pub fn Dive.has_died_away(self, warnings: Alarm) -> Bool { @span.ended >= warnin
 pub fn Dive.was_seen_by(self, bird: Size) -> Bool { @marks.items()[bird].saw_it }
 
 pub fn Dive.figures(self) -> gpu.Value<Figures> {
+  spec marks = @marks.items()
+  claim result.get().saw_it == marks.count(mark => mark.saw_it)
+  claim result.get().warned == marks.count(mark => mark.rolled and not mark.saw_it)
+  claim result.get().unmoved == marks.count(mark => not (mark.rolled or mark.saw_it))
+  claim if @was_seen() or marks.all(mark => not mark.rolled) { result.get().make_sense(marks.size) }
+
   saw_it = counting.count(@marks, mark => mark.saw_it)
   warned = counting.count(@marks, mark => mark.is_warned())
   unmoved = counting.count(@marks, mark => mark.is_unmoved())

@@ -17,6 +17,8 @@ pub data Pending {
 }
 
 pub fn Pending.read(self) -> Report {
+  claim result.figures == @figures.get()
+
   Report { number: @number, is_mine: @is_mine, figures: await @figures.read() }
 }
 
@@ -26,6 +28,17 @@ pub type DiveLog {
   open: List<Dive> = [],
   pending: List<Pending> = [],
   have_seen: gpu.Buffer<Bool>,
+}
+
+// Every report that's due makes sense, and the open dives are on course for theirs to.
+pub spec fn DiveLog.agrees_with(self, warnings: Alarm) -> Bool {
+  warnings.is_within_strength()
+    and @open.all(one => one.agrees_with(warnings))
+    and make_sense(@pending, warnings.rolls.size)
+}
+
+pub spec fn make_sense(reports: [Pending], bird_count: Int) -> Bool {
+  reports.all(report => report.figures.get().make_sense(bird_count))
 }
 
 pub fn DiveLog.new(bird_count: u32) -> DiveLog {
@@ -39,12 +52,18 @@ pub fn DiveLog.follow_falcon(
   is_pressed: Bool,
   perches: gpu.Buffer<u32?>,
 ) {
+  claim every warnings: Alarm {
+    if warnings.rolls.size == perches.size and (old self).agrees_with(warnings) {
+      @agrees_with(warnings)
+    }
+  }
+
   if is_diving and not @open.any(one => one.is_under_way) {
     @count += 1
     @open.push(Dive(@count, perches))
   }
 
-  for edit one in @open { one.follow_falcon(is_diving, is_pressed) }
+  if edit @open.last() is some(latest) { latest.follow_falcon(is_diving, is_pressed) }
 }
 
 // This comes after the flock's step.
@@ -55,7 +74,26 @@ pub fn DiveLog.watch(
   sightings: gpu.Buffer<Bool>,
   perches: gpu.Buffer<u32?>,
 ) {
-  for edit one in @open { one.watch(warnings, instants, sightings, perches) }
+  claim if instants > 0
+      and warnings.is_within_strength()
+      and make_sense(old @pending, warnings.rolls.size)
+      and (old @open).all(one => one.is_a_step_behind(warnings, instants, sightings.items())) {
+    @agrees_with(warnings)
+  }
+
+  spec before = @open
+  for k, edit one in @open {
+    invariant @open.size == before.size and @pending == old @pending
+    invariant every later in k..@open.size { identical(@open[later], before[later]) }
+    invariant every done in 0..k {
+      if instants > 0 and before[done].is_a_step_behind(warnings, instants, sightings.items()) {
+        @open[done].agrees_with(warnings)
+      }
+    }
+
+    one.watch(warnings, instants, sightings, perches)
+  }
+
   if @open.first() is some(oldest) and oldest.has_died_away(warnings) { @close_oldest() }
 }
 

@@ -58,7 +58,7 @@ pub spec fn Flock.accounts_for(self, count: Int) -> Bool {
 }
 
 pub fn Flock.new(count: BirdCount, wheel: Wheel) -> Flock {
-  claim result.accounts_for(count)
+  claim result.accounts_for(count) and result.warnings.is_within_strength()
 
   // In a sparser flock each copy of a roll goes farther, so fewer are made in a step.
   sparseness = (full_size / F32(count)).sqrt()
@@ -141,6 +141,7 @@ spec fn Flock.rolled_by_the_rules(self, before: [Roll]) -> Bool {
 
 pub spec fn Flock.warnings_spread_from(self, before: Alarm) -> Bool {
   @warnings.rest == before.rest
+    and (@warnings.is_within_strength() or not before.is_within_strength())
     and @warnings.spreads_from(
       before.rolls.items(),
       @sightings.items().has(true),

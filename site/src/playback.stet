@@ -33,6 +33,7 @@ pub fn Playback.take_reports(edit self) -> List<Pending> { @evening.take_reports
 pub fn Playback.fade(edit self, seconds: F64, edit choices: Choices, flying: Int) -> Bool {
   proved require @evening.starlings.roosting.is_in_agreement()
   claim @evening.starlings.accounts_for(old @evening.starlings.birds.size)
+  claim if old @evening.has_sound_log() { @evening.has_sound_log() }
 
   if @evening.is_over(flying) and not choices.is_fading_out { choices.ask_for_new_evening() }
   change = if choices.is_fading_out { -seconds } else { seconds }
@@ -53,6 +54,7 @@ pub fn Playback.advance(
 ) {
   proved require @evening.starlings.roosting.is_in_agreement()
   claim @evening.starlings.accounts_for(old @evening.starlings.birds.size)
+  claim if old @evening.has_sound_log() { @evening.has_sound_log() }
 
   @evening.set_hurried(choices.skips_to_sunset and not choices.is_fading_out)
   @unspent += if choices.is_slow { seconds * slow_pace } else { seconds }

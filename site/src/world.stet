@@ -33,8 +33,10 @@ pub type World {
   seconds_of_night: F64 = 0.0,
 }
 
+pub spec fn World.has_sound_log(self) -> Bool { @dives.agrees_with(@starlings.warnings) }
+
 pub fn World.new(bird_count: BirdCount, dusk: F32 = 0, time: F64 = opening_seconds) -> World {
-  claim result.starlings.accounts_for(bird_count)
+  claim result.starlings.accounts_for(bird_count) and result.has_sound_log()
 
   World {
     time,
@@ -48,7 +50,7 @@ pub fn World.new(bird_count: BirdCount, dusk: F32 = 0, time: F64 = opening_secon
 // The next evening takes up the flock's route where this one left it, so that no two are alike. The
 // time wraps before it grows too large for a shader.
 pub fn World.next_evening(self) -> World {
-  claim result.starlings.accounts_for(@starlings.birds.size)
+  claim result.starlings.accounts_for(@starlings.birds.size) and result.has_sound_log()
 
   World(
     BirdCount(@starlings.birds.size),
@@ -66,6 +68,7 @@ pub fn World.is_over(self, flying: Int) -> Bool {
 // With no `aim`, the falcon hunts by itself.
 pub fn World.step(edit self, aim: Aim?) {
   claim @starlings.accounts_for(old @starlings.birds.size)
+  claim if old @has_sound_log() { @has_sound_log() }
 
   @pass_time(aim is none)
   wheel = Wheel { time: F32(@time), dusk: @dusk }
