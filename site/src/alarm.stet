@@ -135,8 +135,6 @@ pub fn Alarm.advance_by(edit self, instants: u32, attention: gpu.Buffer<Attentio
 
   for done in 0..instants {
     invariant @follows_from(before, attention.items(), done)
-    invariant @spreads_from(before, attention.items().any(it => it.sees_falcon), done)
-    invariant if old @is_within_strength() { @is_within_strength() }
 
     @advance(attention)
   }

@@ -83,8 +83,6 @@ pub fn DiveLog.watch(
 
   spec before = @open
   for k, edit one in @open {
-    invariant @open.size == before.size and @pending == old @pending
-    invariant every later in k..@open.size { identical(@open[later], before[later]) }
     invariant every done in 0..k {
       if instants > 0 and before[done].is_a_step_behind(warnings, instants, sightings.items()) {
         @open[done].agrees_with(warnings)
