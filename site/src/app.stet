@@ -5,6 +5,7 @@ import graphics
 import router
 import shading { saturate, vec2 }
 import widgets/shortcuts
+import widgets/tooltips
 import ./camera
 import ./captions { Captions }
 import ./census { Census, Tally }
@@ -151,12 +152,16 @@ view Page() {
     class="dark"
     on.keydown={
       @input.key_down(event.key)
-      if event.key == "Escape" { @shows_notes = false }
       if @listener.press(event, toolbar.commands()) is some(tool) and not event.repeat {
         use_tool(tool)
       }
     }
-    on.keyup={@input.key_up(event.key)}
+    on.keyup={
+      @input.key_up(event.key)
+
+      // A tooltip that's showing keeps Escape's keydown to itself.
+      if event.key == "Escape" { @shows_notes = false }
+    }
   >
     <canvas
       role="img"
@@ -186,6 +191,7 @@ view Page() {
         />
         if @shows_notes { <FieldNotes notes={@field_notes}/> }
       </div>
+      <tooltips.Tooltips/>
     }
     if @has_gpu == false {
       <p class="notice" role="alert">"This page needs a browser that has WebGPU."</p>

@@ -592,7 +592,9 @@ test "the notes start closed, F or their button opens and closes them, and Escap
     expect are_notes_open(tab) == is_open
   }
 
-  wait(500ms)  // The button's tooltip is showing by now.
+  tab.hover(role(:button, "Slow motion"))
+  wait(500ms)
+  expect tab.is_visible(role(:tooltip))
   for _ in 0..2 {
     tab.press("escape")
     expect not are_notes_open(tab)

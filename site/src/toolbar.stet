@@ -1,7 +1,6 @@
 // The buttons along the bottom, and their keys.
 import icons { Icon }
 import widgets/shortcuts
-import widgets/tooltips
 
 pub table Tool | label: Str       | key: shortcuts.Keys | tip: Str {
   binoculars   | "Binoculars"     | "b"                 | "Follow one starling and the seven that it watches"
@@ -40,7 +39,6 @@ pub view Toolbar(
       <Icon name={icons.notebook_pen}/>
     </ToolButton>
   </footer>
-  <tooltips.Tooltips/>
 }
 
 view ToolButton(tool: Tool, children: view(), ...button) {
