@@ -113,10 +113,36 @@ didn't ask to be, or pushed off a place that it asks to keep.** These are in
 - It's only tested that tired birds follow sooner than they lead, and that a new evening doesn't
   begin by itself until the last bird is down.
 
+**In every report that reaches the page, Saw it, Warned and Unmoved total the starting number, and a dive
+that nobody saw warns nobody. No bird is in two of those figures.** The proof runs from
+[alarm.stet](site/src/alarm.stet), through the flock, [dive.stet](site/src/dive.stet) and the log, to
+`show_report` in app.stet.
+
+**A copied roll is of a warning that set out at the same instant as that of a roll which it could have
+copied, and a dive counts just the rolls whose warnings set out within the span that it has on record.**
+
+- It's only tested that this span is when the falcon was diving, and that a dive stays open until its
+  last warning has died. So are the dives' numbers, whose they are, their order and timing, Longest
+  chain, Put up, and the birds that have seen no dive. Drawn runs of dives, and two hunts of a real
+  flock, are compared with a plain model in which each roll carries its dive's number.
+- The log can only read the flock, and nothing that moves reads the log. A test also checks that a flock
+  and a falcon with no log do exactly the same.
+- It's only tested that a new evening, or a new GPU, drops the dives that are still open. A report
+  that's being read from the GPU just then is canceled too, which no test can catch in the act.
+
+**The notes hold the latest twenty reports, unchanged and newest first, and count them all. A best gives
+way only to a dive of yours that warned more, and always does to one. A report is marked just when it
+becomes the visit's best, and starting the notes afresh keeps only that best.** These are in
+[notes.stet](site/src/notes.stet).
+
+- It's only tested that the page prints and announces what the notes say, and starts them afresh with
+  each evening. No real screen reader has been tried.
+
 What's in the picture is only tested, and so is Skip to sunset.
 
 - Every roosting place is checked in windows of many shapes. In tall ones it's also checked against the
-  close-up and the toolbar, with and without a touch screen, at the browser's usual size of text.
+  close-up and the toolbar, with and without a touch screen, at the browser's usual size of text. So are
+  the report and the field notes.
 - The cloud is checked through a whole evening with 1,500 birds, and all along its route with 1,000.
 - Any order of skips, new evenings and fades is compared with a plain model of the rule.
 
@@ -138,8 +164,14 @@ cloud's large shapes also owe a lot to three things that all birds share: a loop
 (wheeling.stet), a sense of how thick the flock is (crowding.stet), and the funnel's path
 (landing.stet). The falcon never catches anything, since no bird may be lost.
 
-The page uses Stet's look, icons, tooltips and shortcuts. The flying keys have handlers of their own,
-because a shortcut reports a press and not how long a key is held.
+A roll doesn't carry its dive's number. A warning loses one of its strength with each copy, and each
+copy takes an instant, so a roll's age and strength say when its warning set out. dive.stet goes by
+that, dive_log.stet follows the dives that are open, and reports.stet shows the results.
+
+The page uses Stet's look, icons, tooltips, shortcuts and data table. The flying keys have handlers of
+their own, because a shortcut reports a press and not how long a key is held. The field notes aren't a
+dialog, which would block the sky, or a popover, which would close at a dive. A report isn't a toast,
+since toasts pile up, take presses and are all announced.
 
     stet prove --thorough
-    stet test --thorough --scripts    # takes fifteen minutes or so, since it draws in software
+    stet test --thorough --scripts    # takes twenty minutes or so, since it draws in software
