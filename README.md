@@ -174,4 +174,4 @@ dialog, which would block the sky, or a popover, which would close at a dive. A 
 since toasts pile up, take presses and are all announced.
 
     stet prove --thorough
-    stet test --thorough --scripts    # takes twenty minutes or so, since it draws in software
+    stet test --thorough --scripts    # takes fifteen minutes or so, since it draws in software

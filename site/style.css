@@ -79,9 +79,9 @@ canvas { cursor: crosshair; outline: none; }
   .field-notes { grid-area: 2 / 1; width: min(26rem, 100% - var(--edge)); max-height: 100%; margin-block: 0; }
 }
 
-/* The notes would cover half of the invitation. */
+/* The notes stop short of the toolbar, and of the invitation while that shows. */
 @media (orientation: landscape) {
-  .overlay:has(.field-notes) .invitation { display: none; }
+  .overlay:has(.invitation) { bottom: 7.25rem; }
 }
 
 /* The highest roosting place is never more than 40% of the width from the foot of such a window. */

@@ -609,6 +609,9 @@ test "the notes follow the evening while they're open" {
   expect tab.texts(css(".field-notes h2")) == ["Field notes 1 dive this evening"]
   expect tab.texts(css("th")) == ["Dive", "Saw it", "Warned", "Unmoved", "Longest chain", "Put up"]
 
+  boxes = tab.bounding_boxes(css(".report, .field-notes, .invitation, .toolbar"))
+  expect boxes.size == 4 and boxes.all(box => boxes.count(other => other.overlaps(box)) == 1)
+
   figures = tab.texts(css(".report dd"))
   expect tab.texts(css("td")) == ["Dive 1 the falcon’s own"] + figures
   expect summary(tab) == ["None yet", "None yet", "{figures[1]} birds"]
