@@ -118,8 +118,8 @@ that nobody saw warns nobody. No bird is in two of those figures.** The proof ru
 [alarm.stet](site/src/alarm.stet), through the flock, [dive.stet](site/src/dive.stet) and the log, to
 `show_report` in app.stet.
 
-**A copied roll is of a warning that set out at the same instant as that of a roll which it could have
-copied, and a dive counts just the rolls whose warnings set out within the span that it has on record.**
+**A copied roll goes back to the same moment's sighting as a watched neighbor's roll, and a dive counts
+just the rolls that go back to the span of time that it has on record.**
 
 - It's only tested that this span is when the falcon was diving, and that a dive stays open until its
   last warning has died. So are the dives' numbers, whose they are, their order and timing, Longest
