@@ -26,20 +26,31 @@ close-up lies above it.
 | Go straight to the landing | Skip to sunset, or T |
 | Start again | New evening, or N |
 | Open or close the evening's reports | Field notes, or F. Escape closes them too |
+| Have 2,000, 10,000, 30,000 or 100,000 birds | Flock size, or the keys 1 to 4 |
 
 Skip to sunset hurries one evening. While an evening is fading out, at your asking or at the end of
 the night, it hurries the one that follows. At any other time after sunset it does nothing. New evening
 cancels any skip that came before it.
 
-A slow device can ask for fewer birds with `/?birds=20000`, in plain digits, and gets the nearest size
-from 1,000 to 100,000. `/?dusk=0.6` opens later in the evening, on a scale from 0 to 1. If the device
+An address can ask for any number of birds, as in `/?birds=20000`, in plain digits, and gets the nearest
+size from 1,000 to 100,000. `/?dusk=0.6` opens later in the evening, on a scale from 0 to 1. If the device
 asks for reduced motion, the page starts slow. If the browser takes its GPU away, the evening starts
 again.
+
+## The size of the flock
+
+Flock size opens a list of the four sizes, and marks the one that's chosen. At first that's the size that
+the page opened with, so none may be marked. Choosing closes the list, and so does Escape. Nothing that
+you do in the list starts a dive. The keys 1 to 4 work whether or not it's open.
+
+Choosing another size brings on a new evening, just as New evening does. Choosing the marked one only
+closes the list. Every evening begins with the size that you chose last, whatever begins it. The address
+has your choice at once, as `birds=2000`. The rest of it stays as it was, and Back gains no step.
 
 ## Dives and field notes
 
 The aim is to warn as many birds as you can without their seeing you, and the page says so until you
-have a best.
+have a best for the size of the flock in the sky.
 
 A dive lasts from when the falcon starts diving until it stops, which is 1.2 seconds after you let go.
 A press before then is part of the same dive. Each evening numbers its dives from 1, the falcon's own
@@ -60,15 +71,18 @@ doesn't block a press, and a screen reader announces only yours. A bird counts o
 | Put up | Birds that left a reed while it was under way. Each is also among the first three |
 
 Your best is the dive of yours that warned the most birds, and at least one. The earlier wins a tie. A
-report that sets a new best for the visit is marked "Best yet".
+report that sets a new best for the visit is marked "Best yet". Each size of flock has its own best for
+the visit, and a dive is compared only with dives at a flock of the same size. The page goes by the flock
+in the sky, which is still the old one while its evening fades out.
 
 Field notes has the evening's latest twenty reports, newest first, and how many there have been. It also
-has your best of the evening and of the visit, and how many birds have seen none of the reported dives.
-The evening goes on while it's open, and a press on it doesn't dive. In a window that's taller than it's
-wide, the report and the notes stay above the roost.
+has your best of the evening, your best of the visit and the size that it's for, and how many birds have
+seen none of the reported dives. The evening goes on while it's open, and a press on it doesn't dive. In
+a window that's taller than it's wide, the report and the notes stay above the roost.
 
 When an evening begins, for whatever reason, the report goes, the notes start afresh, and any dive that
-hasn't been reported is dropped. Only the visit's best is kept, until the page is reloaded.
+hasn't been reported is dropped. Only each size's best of the visit is kept, until the page is
+reloaded.
 
 ## The rules
 
