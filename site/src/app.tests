@@ -615,6 +615,7 @@ test "the notes follow the evening while they're open" {
   figures = tab.texts(css(".report dd"))
   expect tab.texts(css("td")) == ["Dive 1 the falcon’s own"] + figures
   expect summary(tab) == ["None yet", "None yet", "{figures[1]} birds"]
+  expect tab.texts(css(".field-notes dt"))[1] == "Best this visit with 2,000 birds"
 }
 
 test "the notes keep only the visit's best when an evening begins, and nothing after a reload" {

@@ -37,7 +37,7 @@ fn announcement(entry: Entry) -> Text {
 }
 
 pub view LatestReport(notes: Notes) {
-  if not notes.latest.is_empty() or notes.visit_best is none {
+  if not notes.latest.is_empty() or notes.visit_best() is none {
     <div class="report">
       if notes.latest.first() is some(entry) {
         <h2><Title entry={entry}/></h2>
@@ -50,7 +50,7 @@ pub view LatestReport(notes: Notes) {
           }
         </dl>
       }
-      if notes.visit_best is none { <p class="aim">{aim}</p> }
+      if notes.visit_best() is none { <p class="aim">{aim}</p> }
     </div>
   }
 
@@ -83,8 +83,8 @@ pub view FieldNotes(notes: Notes) {
     <dl>
       <dt>"Best this evening"</dt>
       <dd>{best_text(notes.evening_best, true)}</dd>
-      <dt>"Best this visit"</dt>
-      <dd>{best_text(notes.visit_best, notes.evening_best?.is_best_yet else false)}</dd>
+      <dt>"Best this visit " <small>"with {Int(notes.bird_count).with_commas()} birds"</small></dt>
+      <dd>{best_text(notes.visit_best(), notes.evening_best?.is_best_yet else false)}</dd>
       <dt>"Have seen no dive"</dt>
       <dd>{Int(notes.unaware).with_noun("bird", "birds")}</dd>
     </dl>
