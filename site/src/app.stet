@@ -16,7 +16,7 @@ import ./notes { Notes }
 import ./picture
 import ./playback { Choices, Playback }
 import ./reports { FieldNotes, LatestReport }
-import ./toolbar { Tool, Toolbar }
+import ./toolbar { FlockSize, Tool, Toolbar }
 import ./world { World, step_seconds }
 
 const milliseconds_between_counts = 200.0
@@ -28,13 +28,20 @@ var counts = Census { flying: flock_size() }
 var field_notes = Notes(flock_size())
 var shows_notes = false
 var dusk = starting_dusk()
-var choices = Choices { is_slow: Window.matches_media("(prefers-reduced-motion: reduce)") }
+
+var choices = Choices {
+  bird_count: flock_size(),
+  is_slow: Window.matches_media("(prefers-reduced-motion: reduce)"),
+}
+
+// The counts and the notes are always of the same flock.
+tested claim @counts.flying + @counts.roosting == @field_notes.bird_count
 
 // `dusk` arrives with the counts, which is too late for a skip at the start of a new evening.
 var is_before_sunset = starting_dusk() < world.sunset
 live can_hurry = @is_before_sunset or @choices.is_fading_out
 
-// A slow device can ask for fewer birds, by an address such as /?birds=20000.
+// The size that the page opens with, which an address such as /?birds=20000 can ask for.
 fn flock_size() -> BirdCount {
   flock.size_nearest_to(router.query("birds")?.to_int() else full_size)
 }
@@ -66,7 +73,7 @@ task let_go_on_leaving {
 task play {
   run while @has_gpu == true and @screen is some(canvas)
 
-  bird_count = flock_size()
+  var bird_count = @choices.bird_count
   begin_notes(bird_count)
   var show = Playback(World(bird_count, dusk: starting_dusk()))
   var last_frame = await Window.next_frame(), next_count = 0.0
@@ -80,7 +87,11 @@ task play {
     graphics.resize_to_display(canvas, most_pixels: 3_000_000)
 
     view = camera.wide_view(F32(max(canvas.width, 1)) / F32(max(canvas.height, 1)))
-    if show.fade(seconds, edit @choices, @counts.flying) { begin_notes(bird_count) }
+    if show.fade(seconds, edit @choices, @counts.flying) {
+      bird_count = @choices.bird_count
+      begin_notes(bird_count)
+    }
+
     show.advance(seconds, @choices, edit @input, view)
     for pending in show.take_reports() { note_dive(pending, bird_count) }
     @is_before_sunset = show.evening.dusk < world.sunset
@@ -128,6 +139,13 @@ fn show_report(dive_report: Report, unaware: u32, bird_count: BirdCount) {
 // A report that's still on its way from the GPU belongs to the evening before.
 fn begin_notes(bird_count: BirdCount) {
   note_dive.stop()
+
+  // So does a count, which wouldn't add up to a flock of another size.
+  if bird_count != @field_notes.bird_count {
+    report.stop()
+    @counts = Census { flying: bird_count }
+  }
+
   @field_notes.begin_evening(bird_count)
 }
 
@@ -145,6 +163,8 @@ fn use_tool(tool: Tool) {
   }
 }
 
+fn choose_size(size: FlockSize) { @choices.choose_size(size.birds) }
+
 view Page() {
   var listener = shortcuts.Listener()
 
@@ -154,6 +174,10 @@ view Page() {
       @input.key_down(event.key)
       if @listener.press(event, toolbar.commands()) is some(tool) and not event.repeat {
         use_tool(tool)
+      }
+
+      if @listener.press(event, toolbar.size_commands()) is some(size) and not event.repeat {
+        choose_size(size)
       }
     }
     on.keyup={

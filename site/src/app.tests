@@ -1,4 +1,6 @@
-import test_tabs { BoundingBox, BrowserTab, TestColor, css, open_blank_tab, open_tab, role, wait }
+import test_tabs {
+  BoundingBox, BrowserTab, TestColor, becomes_true, css, open_blank_tab, open_tab, role, wait,
+}
 import ./helpers { Screen, highest_perch, lowest_perch, phone }
 
 with test_tabs
@@ -576,6 +578,10 @@ test "a new evening drops the report and any dive that's still open, and counts 
 // The best of the evening and of the visit, and the birds that have seen no dive.
 fn summary(tab: BrowserTab) -> List<Text> { tab.texts(css(".field-notes dd")) }
 
+fn visit_best(tab: BrowserTab) -> (Text, Text) {
+  (tab.texts(css(".field-notes dt"))[1], summary(tab)[1])
+}
+
 fn are_notes_open(tab: BrowserTab) -> Bool { tab.is_visible(css(".field-notes")) }
 
 test "the notes start closed, F or their button opens and closes them, and Escape closes them" {
@@ -615,7 +621,7 @@ test "the notes follow the evening while they're open" {
   figures = tab.texts(css(".report dd"))
   expect tab.texts(css("td")) == ["Dive 1 the falcon’s own"] + figures
   expect summary(tab) == ["None yet", "None yet", "{figures[1]} birds"]
-  expect tab.texts(css(".field-notes dt"))[1] == "Best this visit with 2,000 birds"
+  expect visit_best(tab).0 == "Best this visit with 2,000 birds"
 }
 
 test "the notes keep only the visit's best when an evening begins, and nothing after a reload" {
@@ -717,4 +723,68 @@ test "in tall windows, twenty reports are in reach and clear of the roost, and t
   tab.press("space")
   wait(3s)
   expect report_title(tab).starts_with("Dive 22 yours")
+}
+
+test "the keys 1 to 4 each bring on an evening with their own size of flock" {
+  set_time_limit(30m)
+  tab = open_undrawn("/?birds=1000")
+  tab.set_frame_rate(15)
+  for (key, birds) in [("2", 10_000), ("1", 2000), ("3", 30_000), ("4", 100_000)] {
+    tab.press(key)
+    expect becomes_true(1s, () => counts_shown(tab) == [birds, 0, 0])
+  }
+}
+
+test "the key of the size that's chosen doesn't fade the picture, or take the report away" {
+  set_time_limit(15m)
+  tab = open_undrawn("/?birds=2000")
+  play_for(tab, 6600ms)
+  sky = brightness(tab, 78.0, -73.0)
+  tab.press("1")
+  for _ in 0..3 {
+    play_for(tab, 400ms)
+    expect brightness(tab, 78.0, -73.0) > sky - 15
+      and report_title(tab) == "Dive 1 the falcon’s own"
+  }
+}
+
+test "the size that I chose outlasts New evening, and the loss of the GPU" {
+  set_time_limit(15m)
+  tab = open_undrawn("/?birds=1000")
+  tab.press("1")
+  wait(3s)
+  tab.press("n")
+  wait(2s)
+  expect counts_shown(tab) == [2000, 0, 0]
+
+  tab.lose_gpu(missing_for: 1s)
+  wait(2500ms)
+  expect counts_shown(tab) == [2000, 0, 0]
+
+  // This time it goes before the chosen size has reached the sky.
+  tab.press("2")
+  tab.lose_gpu(missing_for: 1s)
+  expect becomes_true(2300ms, () => counts_shown(tab) == [10_000, 0, 0])
+}
+
+test "the aim, Best yet and the notes' best go by the size of the flock in the sky" {
+  set_time_limit(30m)
+  tab = open_undrawn("/?birds=2000")
+  tab.press("f")
+  dive_into_flock(tab)
+  wait(3200ms)
+  best = "{figures_shown(tab)[1].with_commas()} warned, dive 1"
+  expect report_title(tab) == "Dive 1 yours Best yet"
+
+  tab.press("2")
+  wait(400ms)
+  expect visit_best(tab) == ("Best this visit with 2,000 birds", best) and not tab.is_visible(aim)
+  wait(600ms)
+  expect visit_best(tab) == ("Best this visit with 10,000 birds", "None yet")
+    and tab.is_visible(aim)
+
+  tab.press("1")
+  wait(1s)
+  expect visit_best(tab) == ("Best this visit with 2,000 birds", "{best} of an earlier evening")
+  expect not tab.is_visible(aim)
 }

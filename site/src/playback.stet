@@ -2,14 +2,16 @@
 import shading { Camera2d }
 import ./controls { Controls }
 import ./dive_log { Pending }
+import ./flock { BirdCount }
 import ./world { World, step_seconds }
 
 const fade_seconds = 0.8
 const slow_pace = 0.2
 
 // What the viewer has chosen with the buttons. While an evening is fading out, a skip is for the
-// one that follows.
+// one that follows, and so is `bird_count`.
 pub data Choices {
+  bird_count: BirdCount,
   has_binoculars: Bool = true,
   is_slow: Bool,
   skips_to_sunset: Bool = false,
@@ -18,6 +20,20 @@ pub data Choices {
 
 // This cancels any skip that was asked for before it.
 pub fn Choices.ask_for_new_evening(edit self) { (@is_fading_out, @skips_to_sunset) = (true, false) }
+
+// Another size is just like asking for a new evening, and the same size changes nothing.
+pub fn Choices.choose_size(edit self, bird_count: BirdCount) {
+  claim self
+    == if bird_count == old @bird_count {
+      old self
+    } else {
+      Choices { ..old self, bird_count, is_fading_out: true, skips_to_sunset: false }
+    }
+
+  if bird_count == @bird_count { return }
+  @bird_count = bird_count
+  @ask_for_new_evening()
+}
 
 // `light` goes from 1 to 0 as the picture fades out. `unspent` is time that's too short for a step.
 pub type Playback { pub readonly evening: World, pub readonly light: F64 = 1.0, unspent: F64 = 0.0 }
@@ -32,7 +48,12 @@ pub fn Playback.take_reports(edit self) -> List<Pending> { @evening.take_reports
 // Returns true if a new evening has begun.
 pub fn Playback.fade(edit self, seconds: F64, edit choices: Choices, flying: Int) -> Bool {
   proved require @evening.starlings.roosting.is_in_agreement()
-  claim @evening.starlings.accounts_for(old @evening.starlings.birds.size)
+  claim if result { @evening.starlings.accounts_for(choices.bird_count) }
+  claim if not result {
+    @evening.starlings.accounts_for(old @evening.starlings.birds.size)
+  }
+
+  claim choices.bird_count == old choices.bird_count
   claim if old @evening.has_sound_log() { @evening.has_sound_log() }
 
   if @evening.is_over(flying) and not choices.is_fading_out { choices.ask_for_new_evening() }
@@ -40,7 +61,7 @@ pub fn Playback.fade(edit self, seconds: F64, edit choices: Choices, flying: Int
   @light = (@light + change / fade_seconds).clamp(0.0, 1.0)
   if not choices.is_fading_out or @light != 0.0 { return false }
 
-  @evening = @evening.next_evening()
+  @evening = @evening.next_evening(choices.bird_count)
   choices.is_fading_out = false
   true
 }

@@ -2,6 +2,8 @@ import shading { vec2 }
 import ./camera
 import ./helpers { phone }
 
+const usual_choices = Choices { bird_count: 1000, is_slow: false }
+
 // Plays frames of a twentieth of a second, while the page's count of flying birds stays the same.
 fn Playback.play(edit self, seconds: Int, edit choices: Choices, flying: Int) {
   var input = Controls()
@@ -13,7 +15,7 @@ fn Playback.play(edit self, seconds: Int, edit choices: Choices, flying: Int) {
 
 test "the night waits for the last bird, and then another evening begins" {
   set_time_limit(3m)
-  var show = Playback(World(1000, dusk: 1)), choices = Choices { is_slow: false }
+  var show = Playback(World(1000, dusk: 1)), choices = usual_choices
   show.play(12, edit choices, flying: 1)
   expect show.light == 1.0 and show.evening.dusk == 1
 
@@ -24,7 +26,7 @@ test "the night waits for the last bird, and then another evening begins" {
 test "the sun is only hurried as far as sunset, and not in the next evening" {
   set_time_limit(3m)
   var show = Playback(World(1000, dusk: 0.5))
-  var choices = Choices { is_slow: false, skips_to_sunset: true }
+  var choices = Choices { ..usual_choices, skips_to_sunset: true }
   show.play(1, edit choices, flying: 1000)
   expect 0.55 < show.evening.dusk < 0.56
 
@@ -43,19 +45,19 @@ fn Start.playback(self) -> Playback {
   }
 }
 
-type Event = skip | new_evening | frame
+type Event = skip | new_evening | choose(is_larger: Bool) | frame
 
 // Which evenings the viewer expects to be hurried.
 data Hopes { is_fading: Bool = false, hurries_this: Bool = false, hurries_next: Bool = false }
 
 // A frame here has a third of a fade in it, and one step of the world, which shows the sun's pace.
-test "just the evenings that were asked for are hurried, whatever the order of asking" (
+test "in any order of asking, evenings have the size chosen last, and are hurried just if asked" (
   start: Start,
   events: List<Event>,
 ) {
   set_time_limit(5m)
-  var show = start.playback(), choices = Choices { is_slow: false }, input = Controls()
-  var hopes = Hopes {}
+  var show = start.playback(), choices = usual_choices, input = Controls()
+  var hopes = Hopes {}, chosen: BirdCount = 1000, in_sky = 1000
   for event in events + List.filled(7, Event.frame) {
     match event {
       :skip => {
@@ -66,12 +68,20 @@ test "just the evenings that were asked for are hurried, whatever the order of a
         choices.ask_for_new_evening()
         hopes = Hopes { is_fading: true }
       }
+      :choose(is_larger) => {
+        size: BirdCount = if is_larger { 1100 } else { 1000 }
+        choices.choose_size(size)
+        if size != chosen { hopes = Hopes { is_fading: true } }
+        chosen = size
+      }
       :frame => {
         light = show.light
         has_begun = show.fade(0.3, edit choices, 0)
         expect has_begun == (show.light == 0.0)
         if show.light < light { hopes.is_fading = true }
         if show.light == 0.0 { hopes = Hopes { hurries_this: hopes.hurries_next } }
+        if has_begun { in_sky = chosen }
+        expect show.evening.starlings.birds.size == in_sky
 
         dusk = show.evening.dusk
         show.advance(step_seconds, choices, edit input, camera.wide_view(1.6))
@@ -79,12 +89,12 @@ test "just the evenings that were asked for are hurried, whatever the order of a
       }
     }
   }
+
+  expect in_sky == chosen
 }
 
 fn Playback.fly(edit self, steps: Int, edit input: Controls, view: Camera2d) {
-  for _ in 0..steps {
-    @advance(step_seconds, Choices { is_slow: false }, edit input, view)
-  }
+  for _ in 0..steps { @advance(step_seconds, usual_choices, edit input, view) }
 }
 
 test "in a square window, the left arrow doesn't fly the falcon out of the picture" {

@@ -1,6 +1,7 @@
 // The buttons along the bottom, and their keys.
 import icons { Icon }
 import widgets/shortcuts
+import ./flock { BirdCount }
 
 pub table Tool | label: Str       | key: shortcuts.Keys | tip: Str {
   binoculars   | "Binoculars"     | "b"                 | "Follow one starling and the seven that it watches"
@@ -12,6 +13,19 @@ pub table Tool | label: Str       | key: shortcuts.Keys | tip: Str {
 
 pub fn commands() -> List<shortcuts.Command<Tool>> {
   Tool.all.map(tool => shortcuts.Command { id: tool, label: tool.label, keys: tool.key })
+}
+
+pub table FlockSize | birds: BirdCount | key: shortcuts.Keys {
+  small             | 2000             | "1"
+  medium            | 10_000           | "2"
+  large             | 30_000           | "3"
+  full              | 100_000          | "4"
+}
+
+fn FlockSize.label(self) -> Text { Int(@birds).with_noun("bird", "birds") }
+
+pub fn size_commands() -> List<shortcuts.Command<FlockSize>> {
+  FlockSize.all.map(size => shortcuts.Command { id: size, label: size.label(), keys: size.key })
 }
 
 pub view Toolbar(

@@ -49,13 +49,10 @@ pub fn World.new(bird_count: BirdCount, dusk: F32 = 0, time: F64 = opening_secon
 
 // The next evening takes up the flock's route where this one left it, so that no two are alike. The
 // time wraps before it grows too large for a shader.
-pub fn World.next_evening(self) -> World {
-  claim result.starlings.accounts_for(@starlings.birds.size) and result.has_sound_log()
+pub fn World.next_evening(self, bird_count: BirdCount) -> World {
+  claim result.starlings.accounts_for(bird_count) and result.has_sound_log()
 
-  World(
-    BirdCount(@starlings.birds.size),
-    time: if @time < 3000.0 { @time } else { opening_seconds },
-  )
+  World(bird_count, time: if @time < 3000.0 { @time } else { opening_seconds })
 }
 
 pub fn World.set_hurried(edit self, is_hurried: Bool) { @is_hurried = is_hurried }

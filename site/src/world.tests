@@ -169,7 +169,7 @@ test "however hard the falcon hunts, it leaves at nightfall, and every bird land
   expect evening.is_over(0) and not evening.is_over(1)
   expect evening.hunter.at.x > 200 and evening.roosting_count() == 1500
 
-  next = evening.next_evening()
+  next = evening.next_evening(1500)
   expect next.dusk == 0 and next.roosting_count() == 0 and next.starlings.birds.size == 1500
 }
 
@@ -183,8 +183,8 @@ test "the flock parts around a diving falcon" {
 }
 
 test "each evening takes up the time where the last left it, until that has grown large" {
-  expect World(1000, time: 500.0).next_evening().time == 500.0
-  expect World(1000, time: 3100.0).next_evening().time == opening_seconds
+  expect World(1000, time: 500.0).next_evening(1000).time == 500.0
+  expect World(1000, time: 3100.0).next_evening(1000).time == opening_seconds
 }
 
 test "left alone, the falcon's first dive is reported within two seconds, and isn't mine" {
