@@ -6,6 +6,7 @@ import router
 import shading { saturate, vec2 }
 import widgets/shortcuts
 import widgets/tooltips
+import ./address
 import ./camera
 import ./captions { Captions }
 import ./census { Census, Tally }
@@ -163,7 +164,14 @@ fn use_tool(tool: Tool) {
   }
 }
 
-fn choose_size(size: FlockSize) { @choices.choose_size(size.birds) }
+fn choose_size(size: FlockSize) {
+  if size.birds == @choices.bird_count { return }
+  @choices.choose_size(size.birds)
+
+  // The router takes only an Href, which can't hold every address that a page can open with.
+  chosen_address = address.with_birds(window.location.href, size.birds)
+  window.history.replace_state(window.history.state, "", chosen_address)
+}
 
 view Page() {
   var listener = shortcuts.Listener()

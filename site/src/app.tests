@@ -731,6 +731,7 @@ test "the keys 1 to 4 each bring on an evening with their own size of flock" {
   tab.set_frame_rate(15)
   for (key, birds) in [("2", 10_000), ("1", 2000), ("3", 30_000), ("4", 100_000)] {
     tab.press(key)
+    expect tab.address() == "/?birds={birds}"
     expect becomes_true(1s, () => counts_shown(tab) == [birds, 0, 0])
   }
 }
@@ -787,4 +788,19 @@ test "the aim, Best yet and the notes' best go by the size of the flock in the s
   wait(1s)
   expect visit_best(tab) == ("Best this visit with 2,000 birds", "{best} of an earlier evening")
   expect not tab.is_visible(aim)
+}
+
+test "a choice goes into the address with no step for Back, and its evening starts with the sun up" {
+  set_time_limit(15m)
+  tab = open_marsh(address: "/?birds=1500&dusk=0.3#reeds")
+  tab.visit("/?birds=1500&dusk=0.3#sky")
+  expect not is_sun_up(tab)
+
+  tab.press("1")
+  expect tab.address() == "/?birds=2000&dusk=0.3#sky"
+  play_for(tab, 3s)
+  expect is_sun_up(tab) and counts_shown(tab)[..2] == [2000, 0]
+
+  tab.back()
+  expect tab.address().ends_with("#reeds")
 }
