@@ -122,4 +122,17 @@ canvas { cursor: crosshair; outline: none; }
   display: flex; gap: 0.15rem; border-radius: 2rem; background: rgb(22 14 28 / 72%);
 }
 .toolbar button { border-radius: 2rem; color: var(--ink); }
-.toolbar button[aria-pressed=true] { background: rgb(255 196 130 / 24%); }
+.toolbar button:is([aria-pressed=true], [aria-expanded=true]) { background: rgb(255 196 130 / 24%); }
+
+.sizes {
+  min-width: 12rem; padding: 0.25rem; border: 1px solid rgb(255 246 236 / 16%); border-radius: 1.1rem;
+  background: var(--night); color: var(--ink);
+}
+.toolbar .sizes button {
+  position: relative; padding-inline: 2rem 0.8rem;
+  font: 1rem/1.3 var(--serif); font-variant-numeric: lining-nums;
+}
+.sizes button:focus { background: rgb(255 246 236 / 12%); }
+.toolbar .sizes [aria-checked=true] { color: var(--glow); }
+.sizes [aria-checked=true]::after { position: absolute; left: 0.7rem; }
+@media (hover: none) { .sizes kbd { display: none; } }

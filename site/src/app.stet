@@ -196,6 +196,7 @@ view Page() {
     }
   >
     <canvas
+      id="sky"
       role="img"
       aria-label="A falcon and a cloud of starlings over a reed bed at sunset. The arrow keys fly the falcon, and Space dives."
       tabindex="0"
@@ -204,7 +205,7 @@ view Page() {
       on.pointermove={follow(event)}
       on.pointerdown={
         follow(event)
-        @input.press(:pointer(event.id))
+        if not toolbar.is_second_click_on_a_size(event) { @input.press(:pointer(event.id)) }
       }
       on.pointerup={@input.release(:pointer(event.id))}
       on.contextmenu.prevent={}
@@ -219,7 +220,9 @@ view Page() {
           is_slow={@choices.is_slow}
           can_hurry={@can_hurry}
           shows_notes={@shows_notes}
+          bird_count={@choices.bird_count}
           on.use={use_tool(value)}
+          on.choose={choose_size(value)}
         />
         if @shows_notes { <FieldNotes notes={@field_notes}/> }
       </div>

@@ -653,7 +653,7 @@ fn bottom_of(box: BoundingBox) -> F64 { box.y + box.height }
 fn expect_tidy_above_roost(tab: BrowserTab, screen: Screen) {
   tab.resize(screen.width, screen.height)
   boxes = tab.bounding_boxes(css("hgroup, .captions dl, .report, .field-notes, .toolbar button"))
-  expect boxes.size == if are_notes_open(tab) { 9 } else { 8 }
+  expect boxes.size == if are_notes_open(tab) { 10 } else { 9 }
   for box in boxes {
     expect box.x >= 0.0 and box.x + box.width <= F64(screen.width)
     expect bottom_of(box) <= F64(screen.height) and boxes.count(other => other.overlaps(box)) == 1
@@ -803,4 +803,133 @@ test "a choice goes into the address with no step for Back, and its evening star
 
   tab.back()
   expect tab.address().ends_with("#reeds")
+}
+
+const sizes = ["2,000 birds", "10,000 birds", "30,000 birds", "100,000 birds"]
+
+fn is_list_open(tab: BrowserTab) -> Bool { tab.is_visible(role(:menu)) }
+
+// Opens the list to look, and closes it again.
+fn marked_sizes(tab: BrowserTab) -> List<Text> {
+  tab.click("Flock size")
+  marked = sizes.filter(size => tab.is_checked(size)).map(size => "{size}")
+  tab.press("escape")
+  marked
+}
+
+test "a size from the list brings on a new evening with no dive of mine, and outlasts a reload" {
+  set_time_limit(15m)
+  tab = open_undrawn("/?birds=10000")
+  expect marked_sizes(tab) == ["10,000 birds"]
+
+  tab.click("Flock size")
+  expect is_list_open(tab) and tab.count(role(:menuitemradio)) == 4
+  tab.click("2,000 birds")
+  expect not is_list_open(tab) and tab.address() == "/?birds=2000"
+  expect marked_sizes(tab) == ["2,000 birds"]
+  always(() => announced(tab) == "" and tab.is_visible(invitation), () => wait(3s))
+  expect counts_shown(tab)[..2] == [2000, 0]
+
+  tab.reload()
+  tab.set_gpu_drawing(false)
+  expect counts_shown(tab) == [2000, 0, 0] and marked_sizes(tab) == ["2,000 birds"]
+}
+
+test "no size is marked for a flock of 1,500, and a size's key works in the open list" {
+  set_time_limit(15m)
+  tab = open_undrawn("/?birds=1500")
+  expect marked_sizes(tab).is_empty()
+
+  // The second time, it only closes the list.
+  for has_new_evening in [true, false] {
+    tab.click("Flock size")
+    tab.press("1")
+    expect not is_list_open(tab) and tab.address() == "/?birds=2000"
+    expect marked_sizes(tab) == ["2,000 birds"]
+    tab.press("t")
+    wait(if has_new_evening { 6s } else { 1s })
+    expect tab.is_disabled("Skip to sunset") and counts_shown(tab)[..2].sum() == 2000
+  }
+}
+
+// The invitation would go at a dive, or at an arrow that reached the falcon.
+test "the list works by keyboard alone without a dive, and Space dives after the pointer chooses" {
+  set_time_limit(15m)
+  tab = open_undrawn("/?birds=1000")
+  for _ in 0..6 { tab.press("tab") }
+  for key in ["enter", "space"] {
+    expect tab.is_focused("Flock size")
+    tab.press(key)
+    expect is_list_open(tab)
+    tab.press("escape")
+    expect not is_list_open(tab) and tab.address() == "/?birds=1000"
+  }
+
+  for key in ["space", "down", "space"] { tab.press(key) }
+  expect not is_list_open(tab) and tab.address() == "/?birds=10000"
+  wait(200ms)
+  expect tab.is_visible(invitation) and tab.is_focused("Flock size")
+
+  tab.press("enter")
+  tab.click("2,000 birds")
+  wait(1s)
+  expect tab.is_visible(invitation) and counts_shown(tab) == [2000, 0, 0]
+  tab.press("space")
+  wait(3s)
+  expect report_title(tab).starts_with("Dive 1 yours")
+}
+
+test "a double click on a size, a held Space on one, or a press outside the list doesn't dive" {
+  set_time_limit(15m)
+  tab = open_undrawn("/?birds=2000")
+  tab.click("Flock size")
+  tab.press("down")
+  tab.key_down("space")
+  tab.key_repeat("space")
+  tab.key_up("space")
+  expect not is_list_open(tab)
+
+  tab.click("Flock size")
+  click_sky(tab)
+  expect not is_list_open(tab)
+  wait(200ms)
+  expect tab.is_visible(invitation)
+
+  // The pointer is left over the sky, where the falcon follows it. A later press there does dive.
+  tab.click("Flock size")
+  tab.double_click("2,000 birds")
+  wait(3s)
+  expect announced(tab) == ""
+  click_sky(tab)
+  wait(3s)
+  expect announced(tab).starts_with("Your dive")
+}
+
+fn is_inside(box: BoundingBox, screen: Screen) -> Bool {
+  box.x >= 0.0
+    and box.x + box.width <= F64(screen.width)
+    and box.y >= 0.0
+    and bottom_of(box) <= F64(screen.height)
+}
+
+test "on a phone, six buttons lie below the roost, and each size can be pressed over the notes" {
+  set_time_limit(15m)
+  has_touch = each(true, false)
+  tab = open_on(phone, has_touch)
+  tab.set_gpu_drawing(false)
+  tab.press("f")
+  for screen in [Screen { width: 320, height: 480 }, phone] {
+    tab.resize(screen.width, screen.height)
+    buttons = tab.bounding_boxes(css(".toolbar button"))
+    expect buttons.size == 6
+    expect buttons.all(box => is_inside(box, screen) and box.y > foot_of_roost(screen))
+
+    for size in FlockSize.all {
+      if has_touch { tab.tap("Flock size") } else { tab.click("Flock size") }
+      expect tab.bounding_boxes(role(:menuitemradio)).count(box => is_inside(box, screen)) == 4
+      if has_touch { tab.tap(sizes[Int(size)]) } else { tab.click(sizes[Int(size)]) }
+      expect tab.address() == "/?birds={size.birds}" and not is_list_open(tab)
+      expect are_notes_open(tab)
+    }
+  }
 }

@@ -1,5 +1,7 @@
 // The buttons along the bottom, and their keys.
 import icons { Icon }
+import widgets/floating
+import widgets/menus
 import widgets/shortcuts
 import ./flock { BirdCount }
 
@@ -33,7 +35,9 @@ pub view Toolbar(
   is_slow: Bool,
   can_hurry: Bool,
   shows_notes: Bool,
+  bird_count: BirdCount,
   on.use: Tool,
+  on.choose: FlockSize,
 ) {
   // Space presses the button that has the focus, so the falcon mustn't hear it.
   <footer class="toolbar" on.keydown={if event.key == " " { event.stop_propagation() }}>
@@ -52,7 +56,51 @@ pub view Toolbar(
     <ToolButton tool={:field_notes} aria-pressed={shows_notes} on.click={on.use(:field_notes)}>
       <Icon name={icons.notebook_pen}/>
     </ToolButton>
+    <SizeList bird_count={bird_count} on.choose={on.choose(value)}/>
   </footer>
+}
+
+var latest_press_on_a_size: PointerEvent? = none
+
+// The list closes at the first click of a double click, so the second lands on the sky.
+pub fn is_second_click_on_a_size(press: PointerEvent) -> Bool {
+  first = @latest_press_on_a_size else return false
+  pixels_apart = (press.client_x - first.client_x).hypot(press.client_y - first.client_y)
+  press.time_stamp - first.time_stamp < 500.0 and pixels_apart < 20.0
+}
+
+view SizeList(bird_count: BirdCount, on.choose: FlockSize) {
+  <menus.Menu
+    class="ghost small"
+    aria-label="Flock size"
+    data-tip="Begin again, with more birds or fewer"
+    data-tip-keys="1–4"
+    popup_label="Sizes of flock"
+    popup_class="sizes"
+    placement={floating.Placement { side: :top, align: :end, gap: 10 }}
+    on.mousedown.prevent={}
+  >
+    view label() {
+      <Icon name={icons.bird}/>
+      <span class="wide-only">"Flock size"</span>
+    }
+    for size in FlockSize.all {
+      <menus.RadioItem
+        checked={size.birds == bird_count}
+        aria-keyshortcuts={size.key}
+        on.pointerdown={@latest_press_on_a_size = event}
+        on.click={
+          on.choose(size)
+
+          // Otherwise the focus could go back to the button, where Space doesn't dive.
+          if value is :pointer { Window.focus("sky") }
+        }
+      >
+        {size.label()}
+        <kbd aria-hidden="true">{size.key}</kbd>
+      </menus.RadioItem>
+    }
+  </menus.Menu>
 }
 
 view ToolButton(tool: Tool, children: view(), ...button) {
