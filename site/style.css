@@ -117,12 +117,25 @@ canvas { cursor: crosshair; outline: none; }
   }
 }
 
+/* The toolbar's room ends at the close-up, unless the window is so tall that this is in the sky. */
+.toolbar-room { position: fixed; inset: auto 32.25vmin 1rem 1rem; container-type: inline-size; }
+@media (aspect-ratio < 5 / 7) { .toolbar-room { right: 1rem; } }
+
 .toolbar {
-  position: fixed; left: 1rem; bottom: 1rem; padding: 0.25rem; pointer-events: auto;
+  width: max-content; padding: 0.25rem; pointer-events: auto;
   display: flex; gap: 0.15rem; border-radius: 2rem; background: rgb(22 14 28 / 72%);
 }
 .toolbar button { border-radius: 2rem; color: var(--ink); }
 .toolbar button:is([aria-pressed=true], [aria-expanded=true]) { background: rgb(255 196 130 / 24%); }
+
+/* With too little room for both, a button keeps its words, and with less still its icon. */
+@container (width < 36.5rem) { .toolbar .wide-only { display: none; } }
+@media (width > 46rem) {
+  @container (36.5rem <= width < 47rem) {
+    .toolbar > button { padding-inline: 0.45rem; }
+    .toolbar svg { display: none; }
+  }
+}
 
 .sizes {
   min-width: 12rem; padding: 0.25rem; border: 1px solid rgb(255 246 236 / 16%); border-radius: 1.1rem;

@@ -215,15 +215,17 @@ view Page() {
       <div class="overlay">
         <Captions counts={@counts} dusk={@dusk} is_playing={@input.is_in_use()}/>
         <LatestReport notes={@field_notes}/>
-        <Toolbar
-          has_binoculars={@choices.has_binoculars}
-          is_slow={@choices.is_slow}
-          can_hurry={@can_hurry}
-          shows_notes={@shows_notes}
-          bird_count={@choices.bird_count}
-          on.use={use_tool(value)}
-          on.choose={choose_size(value)}
-        />
+        <div class="toolbar-room">
+          <Toolbar
+            has_binoculars={@choices.has_binoculars}
+            is_slow={@choices.is_slow}
+            can_hurry={@can_hurry}
+            shows_notes={@shows_notes}
+            bird_count={@choices.bird_count}
+            on.use={use_tool(value)}
+            on.choose={choose_size(value)}
+          />
+        </div>
         if @shows_notes { <FieldNotes notes={@field_notes}/> }
       </div>
       <tooltips.Tooltips/>

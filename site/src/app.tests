@@ -1,6 +1,7 @@
 import test_tabs {
   BoundingBox, BrowserTab, TestColor, becomes_true, css, open_blank_tab, open_tab, role, wait,
 }
+import ./binoculars
 import ./helpers { Screen, highest_perch, lowest_perch, phone }
 
 with test_tabs
@@ -356,6 +357,23 @@ test "in any tall window, the toolbar lies below the roost" {
       expect tab.bounding_box(css(".toolbar")).y > foot_of_roost(Screen { width, height })
     }
   }
+}
+
+test "where the close-up is in a corner, the toolbar stays clear of it" {
+  set_time_limit(30m)
+  tab = open_on(phone, each(true, false))
+  tab.set_gpu_drawing(false)
+  for width in [u16(480), 640, 736, 737, 780, 800, 900, 960, 1024, 1130, 1400] {
+    for height in [u16(360), 600, width] {
+      tab.resize(width, height)
+      bar = tab.bounding_box(css(".toolbar"))
+      expect bar.x + bar.width < binoculars.left_edge_in(Screen { width, height })
+    }
+  }
+
+  // The buttons still have their words in this one.
+  tab.resize(800, 600)
+  expect tab.texts(css(".toolbar button")) == Tool.all.map(tool => "{tool.label}") + ["Flock size"]
 }
 
 test "the arrow keys and Space dive the falcon into the flock, even after a click on a button" {

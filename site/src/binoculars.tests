@@ -11,3 +11,9 @@ test "in a tall window, the close-up lies above the roost" (width: u8, extra_hei
   (center, radius) = place_in(screen.view())
   expect center.y + radius < top_of_roost
 }
+
+// The close-up's left edge, in pixels.
+pub fn left_edge_in(screen: Screen) -> F64 {
+  (center, radius) = place_in(screen.view())
+  F64(screen.pixel_of(center - vec2(radius, 0)).x)
+}
