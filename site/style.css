@@ -137,7 +137,7 @@ canvas { cursor: crosshair; outline: none; }
   }
 }
 
-.sizes {
+.sizes [role=menu] {
   min-width: 12rem; padding: 0.25rem; border: 1px solid rgb(255 246 236 / 16%); border-radius: 1.1rem;
   background: var(--night); color: var(--ink);
 }
