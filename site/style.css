@@ -52,7 +52,7 @@ canvas { cursor: crosshair; outline: none; }
 .field-notes h2 { margin: 0; font: 400 1.05rem/1.3 var(--serif); }
 .field-notes dl { display: grid; grid-template-columns: auto 1fr; align-items: baseline; gap: 0.1rem 0.7rem; margin: 0.3rem 0; }
 .field-notes dt { font-size: 0.72rem; color: inherit; }
-.field-notes dt small { display: block; }
+.field-notes dd small { white-space: nowrap; }
 .field-notes dd { margin: 0; font: 0.9rem/1.3 var(--serif); font-variant-numeric: lining-nums; }
 .field-notes .reports { border: 0; border-radius: 0; background: none; overflow: visible; }
 .field-notes table { width: 100%; min-width: 0; table-layout: auto; }

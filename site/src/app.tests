@@ -596,10 +596,6 @@ test "a new evening drops the report and any dive that's still open, and counts 
 // The best of the evening and of the visit, and the birds that have seen no dive.
 fn summary(tab: BrowserTab) -> List<Text> { tab.texts(css(".field-notes dd")) }
 
-fn visit_best(tab: BrowserTab) -> (Text, Text) {
-  (tab.texts(css(".field-notes dt"))[1], summary(tab)[1])
-}
-
 fn are_notes_open(tab: BrowserTab) -> Bool { tab.is_visible(css(".field-notes")) }
 
 test "the notes start closed, F or their button opens and closes them, and Escape closes them" {
@@ -638,8 +634,7 @@ test "the notes follow the evening while they're open" {
 
   figures = tab.texts(css(".report dd"))
   expect tab.texts(css("td")) == ["Dive 1 the falcon’s own"] + figures
-  expect summary(tab) == ["None yet", "None yet", "{figures[1]} birds"]
-  expect visit_best(tab).0 == "Best this visit with 2,000 birds"
+  expect summary(tab) == ["None yet", "None yet with 2,000 birds", "{figures[1]} birds"]
 }
 
 test "the notes keep only the visit's best when an evening begins, and nothing after a reload" {
@@ -650,7 +645,7 @@ test "the notes keep only the visit's best when an evening begins, and nothing a
   wait(3200ms)
   warned = figures_shown(tab)[1]
   best = "{warned} warned, dive 1"
-  expect warned > 0 and summary(tab)[..2] == [best, best]
+  expect warned > 0 and summary(tab)[..2] == [best, "{best} with 1,000 birds"]
 
   click_sky(tab)
   wait(100ms)
@@ -658,11 +653,12 @@ test "the notes keep only the visit's best when an evening begins, and nothing a
   wait(4s)
   expect tab.texts(css(".field-notes h2")) == ["Field notes no dives this evening"]
   expect tab.count(css("td")) == 0
-  expect summary(tab) == ["None yet", "{best} of an earlier evening", "1,000 birds"]
+  expect summary(tab)
+    == ["None yet", "{best} of an earlier evening with 1,000 birds", "1,000 birds"]
 
   tab.reload()
   tab.press("f")
-  expect summary(tab) == ["None yet", "None yet", "1,000 birds"]
+  expect summary(tab) == ["None yet", "None yet with 1,000 birds", "1,000 birds"]
 }
 
 fn bottom_of(box: BoundingBox) -> F64 { box.y + box.height }
@@ -797,14 +793,13 @@ test "the aim, Best yet and the notes' best go by the size of the flock in the s
 
   tab.press("2")
   wait(400ms)
-  expect visit_best(tab) == ("Best this visit with 2,000 birds", best) and not tab.is_visible(aim)
+  expect summary(tab)[1] == "{best} with 2,000 birds" and not tab.is_visible(aim)
   wait(600ms)
-  expect visit_best(tab) == ("Best this visit with 10,000 birds", "None yet")
-    and tab.is_visible(aim)
+  expect summary(tab)[1] == "None yet with 10,000 birds" and tab.is_visible(aim)
 
   tab.press("1")
   wait(1s)
-  expect visit_best(tab) == ("Best this visit with 2,000 birds", "{best} of an earlier evening")
+  expect summary(tab)[1] == "{best} of an earlier evening with 2,000 birds"
   expect not tab.is_visible(aim)
 }
 

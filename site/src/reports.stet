@@ -83,8 +83,11 @@ pub view FieldNotes(notes: Notes) {
     <dl>
       <dt>"Best this evening"</dt>
       <dd>{best_text(notes.evening_best, true)}</dd>
-      <dt>"Best this visit " <small>"with {Int(notes.bird_count).with_commas()} birds"</small></dt>
-      <dd>{best_text(notes.visit_best(), notes.evening_best?.is_best_yet else false)}</dd>
+      <dt>"Best this visit"</dt>
+      <dd>
+        "{best_text(notes.visit_best(), notes.evening_best?.is_best_yet else false)} "
+        <small>"with {Int(notes.bird_count).with_commas()} birds"</small>
+      </dd>
       <dt>"Have seen no dive"</dt>
       <dd>{Int(notes.unaware).with_noun("bird", "birds")}</dd>
     </dl>
