@@ -946,3 +946,12 @@ test "on a phone, six buttons lie below the roost, and each size can be pressed 
     }
   }
 }
+
+test "a dive that's still open when the size changes is dropped, and is no size's best" {
+  set_time_limit(15m)
+  tab = open_undrawn("/?birds=1000")
+  dive_into_flock(tab)
+  tab.press("1")
+  always(() => report_title(tab) == "" and tab.is_visible(aim), () => wait(3500ms))
+  expect counts_shown(tab)[..2] == [2000, 0]
+}
