@@ -13,7 +13,8 @@ evening begins.
 A window of any shape shows every place where a bird can roost, and at least 95% of the flock while
 the falcon is left alone. The reeds that run on past its edges are only scenery. In a window that's
 at least 320 wide and half again as tall, the toolbar lies below the roost, on nearer reeds, and the
-close-up lies above it.
+close-up lies above it. Where the close-up is in the corner beside the toolbar, the buttons drop their
+icons, or else their words, to keep clear of it.
 
     stet run    # serves it at http://127.0.0.1:8080, for a browser that has WebGPU
 
@@ -41,7 +42,9 @@ again.
 
 Flock size opens a list of the four sizes, and marks the one that's chosen. At first that's the size that
 the page opened with, so none may be marked. Choosing closes the list, and so does Escape. Nothing that
-you do in the list starts a dive. The keys 1 to 4 work whether or not it's open.
+you do in the list starts a dive, not even a double click. The keys 1 to 4 work whether or not it's open.
+While it's open the other keys are the list's, and a press outside it only closes it. Escape closes Field
+notes as well.
 
 Choosing another size brings on a new evening, just as New evening does. Choosing the marked one only
 closes the list. Every evening begins with the size that you chose last, whatever begins it. The address
@@ -104,13 +107,21 @@ rested bird that's flying and sees the falcon does roll.** These are claims of `
   [flock.tests](site/src/flock.tests) checks each step of a hunt against a plain model.
 - It's only tested that a warning outruns the falcon, and that a roll tires a bird and makes it wary.
 
-**Flying and roosting birds always total the starting number,** through every step and each new
-evening. So do the two counts that the page reads from the GPU, and its count of flying birds is the
-number that have no perch. The proof runs from [roost.stet](site/src/roost.stet), through the flock,
-the world and the census, to `show_counts` in [app.stet](site/src/app.stet).
+**Flying and roosting birds always total the number that their evening started with,** through every step
+and each new evening. So do the two counts that the page reads from the GPU, and its count of flying
+birds is the number that have no perch. The proof runs from [roost.stet](site/src/roost.stet), through
+the flock, the world and the census, to `show_counts` in [app.stet](site/src/app.stet).
 
 - It's only tested that the captions print those counts, that they start right before the first
-  reading, and that the other counts are right.
+  reading, and that the other counts are right. So is that they change over with the notes when a flock
+  of another size arrives.
+
+**An evening that follows a fade has the size that's chosen, and a fade never changes that choice. Choosing
+another size asks for a new evening and cancels a skip, and choosing the same one changes nothing.** These
+are in [playback.stet](site/src/playback.stet).
+
+- It's only tested that the list and the keys make that choice, that an evening on a new GPU has it too,
+  and that the address follows it. So are the list's mark, its keys and focus, and that it starts no dive.
 
 **No reed holds more birds than its 16 places, and no two birds share a place. No bird is put where it
 didn't ask to be, or pushed off a place that it asks to keep.** These are in
@@ -146,9 +157,11 @@ just the rolls that go back to the span of time that it has on record.**
 
 **The notes hold the latest twenty reports, unchanged and newest first, and count them all. A best gives
 way only to a dive of yours that warned more, and always does to one. A report is marked just when it
-becomes the visit's best, and starting the notes afresh keeps only that best.** These are in
-[notes.stet](site/src/notes.stet).
+becomes the visit's best for its size of flock, and starting the notes afresh keeps only those bests. No
+size's best is lost or lowered, each is of a dive at a flock of that size, and a dive leaves the bests of
+other sizes alone.** These are in [notes.stet](site/src/notes.stet).
 
+- That a report is of a flock of the notes' size is checked on every call, before it's compared.
 - It's only tested that the page prints and announces what the notes say, and starts them afresh with
   each evening. No real screen reader has been tried.
 
@@ -156,9 +169,10 @@ What's in the picture is only tested, and so is Skip to sunset.
 
 - Every roosting place is checked in windows of many shapes. In tall ones it's also checked against the
   close-up and the toolbar, with and without a touch screen, at the browser's usual size of text. So are
-  the report and the field notes.
+  the report and the field notes. The open list is checked on two phones, and the toolbar against the
+  close-up in windows from 480 to 1,400 wide.
 - The cloud is checked through a whole evening with 1,500 birds, and all along its route with 1,000.
-- Any order of skips, new evenings and fades is compared with a plain model of the rule.
+- Any order of skips, new evenings, choices of size and fades is compared with a plain model of the rule.
 
 In windows of many shapes, tests check that the falcon comes to the pointer, and that the viewer can't
 fly it out of the picture for as long as three seconds. Tests also check that the page draws the sky,
@@ -182,10 +196,11 @@ A roll doesn't carry its dive's number. A warning loses one of its strength with
 copy takes an instant, so a roll's age and strength say when its warning set out. dive.stet goes by
 that, dive_log.stet follows the dives that are open, and reports.stet shows the results.
 
-The page uses Stet's look, icons, tooltips, shortcuts and data table. The flying keys have handlers of
-their own, because a shortcut reports a press and not how long a key is held. The field notes aren't a
+The page uses Stet's look, icons, tooltips, shortcuts, menu and data table. The flying keys have handlers
+of their own, because a shortcut reports a press and not how long a key is held. The field notes aren't a
 dialog, which would block the sky, or a popover, which would close at a dive. A report isn't a toast,
-since toasts pile up, take presses and are all announced.
+since toasts pile up, take presses and are all announced. The router only reads the address, since its
+way of changing one parameter would respell the others and drop the fragment.
 
     stet prove --thorough
-    stet test --thorough --scripts    # takes fifteen minutes or so, since it draws in software
+    stet test --thorough --scripts    # takes twenty minutes or so, since it draws in software
