@@ -203,4 +203,4 @@ since toasts pile up, take presses and are all announced. The router only reads 
 way of changing one parameter would respell the others and drop the fragment.
 
     stet prove --thorough
-    stet test --thorough --scripts    # takes twenty minutes or so, since it draws in software
+    stet test --thorough --scripts    # can take half an hour, since it draws in software

@@ -460,7 +460,7 @@ test "a dive that's held with the pointer goes on after a tap on Space" {
 }
 
 test "a shortcut that's held down acts once" {
-  set_time_limit(15m)
+  set_time_limit(1h)
   tab = open_marsh(address: "/?birds=1000")
   for tool in reverse Tool.all {
     tab.key_down(tool.key)
