@@ -90,34 +90,37 @@ reloaded.
 ## The rules
 
 The rules in bold are proved, for any flock that the page can start. The proofs trust the browser and
-its GPU to run the loops as written. They can't follow a GPU loop that has floats in it, so anything
-that depends on a `Bird`, or on where it is, is only tested.
+its GPU to run the code as written, and they all have these limits:
 
-**A bird begins a roll only if it has no perch, and either it saw the falcon in that step, or one of
-the neighbors that were found for it in that step began a harder roll just one instant earlier. A
-rested bird that's flying and sees the falcon does roll.** These are claims of `Flock.step`, in
-[flock.stet](site/src/flock.stet), and are about the flock's record of who rolled when.
+- They're about the program's records, such as who rolled when and who sits where. It's only tested
+  that the picture and the words on the page show what those records say.
+- Anything that depends on where a bird is, or on how it feels, is only tested, since a proof can't
+  follow a GPU's floating-point sums.
+- They say that a count, a report or a new evening is right when it comes. That it does come is only
+  tested, and after the GPU is lost it may not: see the first bug in [REVIEWS.md](REVIEWS.md).
 
-- It's only tested that a flock starts calm, and that a bird is drawn rolling just when that record
-  says so.
+**A bird begins a roll only while it's flying, and only if it sees the falcon or a neighbor that it
+watches began a harder roll one instant earlier. A rested bird that's flying and sees the falcon does
+roll.** An instant is the time that a bird takes to react. These are claims of `Flock.step`, in
+[flock.stet](site/src/flock.stet).
+
 - [alarm.stet](site/src/alarm.stet) also proves, of each instant, that a rested bird never ignores a
   warning that's strong enough to pass on. That the flock hands it every warning is only tested.
 - Who is watched, and who sees the falcon, are only tested. A flying bird watches the seven nearest
   that are flying, nobody watches a sitting bird, and only a dive that's close by is seen.
   [flock.tests](site/src/flock.tests) checks each step of a hunt against a plain model.
-- It's only tested that a warning outruns the falcon, and that a roll tires a bird and makes it wary.
+- It's only tested that a flock starts calm, that a warning outruns the falcon, and that a roll tires a
+  bird and makes it wary.
 
-**Flying and roosting birds always total the number that their evening started with,** through every step
-and each new evening. So do the two counts that the page reads from the GPU, and its count of flying
-birds is the number that have no perch. The proof runs from [roost.stet](site/src/roost.stet), through
-the flock, the world and the census, to `show_counts` in [app.stet](site/src/app.stet).
+**Flying and roosting birds always total the number that their evening started with, and so do the page's
+two counts of them. Each count that's read from the GPU is right for the moment when it was taken.** The
+proof runs from [roost.stet](site/src/roost.stet) to `show_counts` in [app.stet](site/src/app.stet).
 
-- It's only tested that the captions print those counts, that they start right before the first
-  reading, and that the other counts are right. So is that they change over with the notes when a flock
-  of another size arrives.
+- It's only tested that the counts are right before the first one is taken, and just after the size of
+  the flock changes. The count of birds in a roll is only tested too.
 
-**An evening that follows a fade has the size that's chosen, and a fade never changes that choice. Choosing
-another size asks for a new evening and cancels a skip, and choosing the same one changes nothing.** These
+**When one evening fades into the next, the new one has the size that you chose. Choosing another size
+starts that fade and cancels Skip to sunset, and choosing the same one changes nothing.** These
 are in [playback.stet](site/src/playback.stet).
 
 - It's only tested that the list and the keys make that choice, that an evening on a new GPU has it too,
@@ -125,10 +128,9 @@ are in [playback.stet](site/src/playback.stet).
 
 **No reed holds more birds than its 16 places, and no two birds share a place. No bird is put where it
 didn't ask to be, or pushed off a place that it asks to keep.** These are in
-[roost.stet](site/src/roost.stet), and are about the roost's record of who sits where.
+[roost.stet](site/src/roost.stet).
 
-- It's only tested that the birds do as that record says: each one sits just when it has a place,
-  comes to rest on that very spot, and is drawn there.
+- It's only tested that a bird sits just when it has a place, and comes to rest on that very spot.
 - What a bird asks for is only tested, and so is that a free place goes to one of those that ask.
 
 **The bed has places for a full flock.** This is a claim of the type `Flock`.
@@ -140,30 +142,32 @@ didn't ask to be, or pushed off a place that it asks to keep.** These are in
 
 **In every report that reaches the page, Saw it, Warned and Unmoved total the starting number, and a dive
 that nobody saw warns nobody. No bird is in two of those figures.** The proof runs from
-[alarm.stet](site/src/alarm.stet), through the flock, [dive.stet](site/src/dive.stet) and the log, to
-`show_report` in app.stet.
+[alarm.stet](site/src/alarm.stet) to `show_report` in app.stet.
 
-**A copied roll goes back to the same moment's sighting as a watched neighbor's roll, and a dive counts
-just the rolls that go back to the span of time that it has on record.**
+**A copied roll is traced to the same moment as the roll that it copies, when a bird first saw the
+falcon. A dive counts a roll just if that moment lies between the dive's recorded start and end.** These
+are in alarm.stet and [dive.stet](site/src/dive.stet).
 
-- It's only tested that this span is when the falcon was diving, and that a dive stays open until its
-  last warning has died. So are the dives' numbers, whose they are, their order and timing, Longest
-  chain, Put up, and the birds that have seen no dive. Drawn runs of dives, and two hunts of a real
-  flock, are compared with a plain model in which each roll carries its dive's number.
-- The log can only read the flock, and nothing that moves reads the log. A test also checks that a flock
-  and a falcon with no log do exactly the same.
-- It's only tested that a new evening, or a new GPU, drops the dives that are still open. A report
-  that's being read from the GPU just then is canceled too, which no test can catch in the act.
+- It's only tested that the recorded start and end are the real ones, and that a dive is followed at
+  every step until its last warning has died. So Saw it and Warned are proved to add up with Unmoved,
+  but it's only tested that they miss no bird.
+- The dives' numbers, whose they are, their order and timing, Longest chain, Put up, and the birds that
+  have seen no dive are only tested. Random runs of dives, and two hunts of a real flock, are compared
+  with a plain model in which each roll carries its dive's number.
+- A test checks that keeping these records changes nothing that the flock or the falcon does.
+- It's only tested that a new evening, or a new GPU, drops the dives that have no report yet. Dropping a
+  report that's on its way from the GPU just then is neither proved nor tested.
 
-**The notes hold the latest twenty reports, unchanged and newest first, and count them all. A best gives
-way only to a dive of yours that warned more, and always does to one. A report is marked just when it
-becomes the visit's best for its size of flock, and starting the notes afresh keeps only those bests. No
-size's best is lost or lowered, each is of a dive at a flock of that size, and a dive leaves the bests of
-other sizes alone.** These are in [notes.stet](site/src/notes.stet).
+**Field notes holds the latest twenty reports, unchanged and newest first, and counts them all. Starting
+it afresh keeps only the visit's bests.**
 
-- That a report is of a flock of the notes' size is checked on every call, before it's compared.
-- It's only tested that the page prints and announces what the notes say, and starts them afresh with
-  each evening. No real screen reader has been tried.
+**A dive becomes a best just when it's yours and warned more birds than the best so far. Each size of
+flock has its own best for the visit, which only a better dive at that size can replace. A report is
+marked "Best yet" just when it sets that best.** These are in [notes.stet](site/src/notes.stet).
+
+- That a report is of a flock of the right size is checked on every call, before it's compared.
+- It's only tested that the page starts the notes afresh with each evening, and never throws them away
+  with their bests. So is what it announces, and no real screen reader has been tried.
 
 What's in the picture is only tested, and so is Skip to sunset.
 
