@@ -68,3 +68,76 @@ else. It's the same at 568 by 260, and they're 29 pixels tall at 360 by 350. At 
   30,000 and 100,000. Every bird landed, and at least 95% stayed inside the tightest shape of window.
 
 I had no real GPU, phone or screen reader.
+
+## 2027-01-08, at f135b62
+
+A second review of the same code, which looked where the first didn't. It found three more bugs, and
+none is in the flock, the roost or the reports. The three above are still open.
+
+### 4. In windows 737 to 768 wide, all six buttons can be blank
+
+**Input.** Open `/?birds=1000` in a window of 740 by 360 or 750 by 342, as on a phone held sideways, or
+of 744 by 1133, as on a small tablet held upright.
+
+**Right answer.** Each button shows its icon, its words or both. README.md says that the buttons "drop
+their icons, or else their words".
+
+**What it did.** They had neither. The toolbar was a dark strip of six empty buttons, each 14 pixels wide.
+They still take a press, but nobody could tell Flock size from New evening, and a phone has no keys to use
+instead. A test's tab shows it too: at 740 by 360 every button's text is "", and no icon is visible.
+
+It happened from 737 to 768 wide at heights of 280, 360, 400 and 1,133, and at some of those widths at
+450 to 520 and 1,060. It didn't at 736 or 769 wide, or at heights of 600, 800 and 1,024. A touch screen
+isn't needed. With the browser's text at 20 pixels, it happened at 940 by 450.
+
+### 5. One Skip to sunset hurries a second evening, if the GPU is lost
+
+**Input.** Open `/?birds=1000` and press T. Twenty seconds later, long after the skip has reached sunset,
+take the GPU away with `tab.lose_gpu(missing_for: 1s)`. Press nothing more.
+
+**Right answer.** The evening that then begins runs at its usual pace, and takes 99 seconds to reach
+sunset. README.md says that "Skip to sunset hurries one evening", and it counts the evening on a new GPU
+as another one, with fresh notes and dives numbered from 1.
+
+**What it did.** That evening was hurried too. Seven and a half seconds after the loss it was at sunset,
+and Skip to sunset was disabled. With the same steps and no T, the button was still enabled.
+
+### 6. On a small upright phone, a count is printed over the close-up
+
+**Input.** Open `/?birds=2000` at 320 by 520 with a touch screen, and wait for the falcon's first report.
+
+**Right answer.** The counts can be read, and stand clear of the close-up, as they do at 360 by 640.
+
+**What it did.** "In a roll" and its number lay on the close-up, in cream on pale orange among its birds,
+and could hardly be read. At 320 by 568 only the label did. At 375 by 553 and 360 by 560, the close-up's
+rim ran through the label.
+
+### For the owner to decide
+
+- **Should the buttons fit a phone whose browser has larger text?** README.md checks only the usual size.
+  With text of 24 pixels and a touch screen, Flock size runs from 333 to 391 pixels across. So it's half
+  outside a window 360 wide, and wholly outside one 320 wide, where a touch can't reach it.
+- **May the close-up hide the falcon?** At 375 by 553 and 360 by 560, the falcon was behind it just after
+  its first report, with nothing to show where it was.
+- **Should Back be able to undo my choice in the address alone?** I went from `/?birds=1000` to
+  `/?birds=1000#a`, pressed 1, and went Back. The address had `birds=1000` with 2,000 in the sky, and
+  pressing 1 again didn't mend it. The page has no links, so it takes a fragment that's typed by hand.
+
+### What else I tried, and found right
+
+- **The list, in real time:** a tap, a right click and a long press outside it, a press on another button
+  while it's open, a drag from it to the sky, Tab, and opening it while the mouse holds a dive.
+- **The keys:** digits with Shift, Ctrl, Alt or Meta, the number pad, a capital F, and closing the notes
+  while their table has the focus.
+- **Reports on their way from the GPU,** which README.md calls neither proved nor tested. I held back the
+  GPU's answers through three dives, and then pressed N, or chose a size. None reached the new evening.
+- **The proved totals, on the software GPU:** a dive at a landing of 1,023, 1,025, 1,235 and 4,097 birds,
+  and two dives with 100,000. The counts and the reports added up. Five-digit figures fit 320 pixels.
+- **A full flock, on the CPU:** left alone, it began to land after 100 seconds and was down by 140, with no
+  bird outside the picture at any check. Hunted over the reeds until dark, it all landed too.
+- **A warning's speed,** at eight times of the evening with six sizes from 1,000 to 30,000. It always
+  outran the falcon, and by about half again at the least.
+- **A long visit:** memory stayed level through a whole evening and into the next. The page also came
+  through 24 new evenings in a row, 80 resizes, a window of 1 by 1, and leaving it and coming Back.
+
+I had no real GPU, phone or screen reader.
