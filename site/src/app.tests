@@ -376,6 +376,22 @@ test "where the close-up is in a corner, the toolbar stays clear of it" {
   expect tab.texts(css(".toolbar button")) == Tool.all.map(tool => "{tool.label}") + ["Flock size"]
 }
 
+test "around the width of a phone held sideways, each button shows an icon or words" {
+  set_time_limit(30m)
+  tab = open_on(phone, true)
+  tab.set_gpu_drawing(false)
+  labels = Tool.all.map(tool => "{tool.label}") + ["Flock size"]
+  for width in 730..=775 {
+    for height in [280, 360, 500, 1133] {
+      tab.resize(width, height)
+      words = tab.texts(css(".toolbar button"))
+      for k, label in labels {
+        expect words[k] == label or tab.is_visible(css("button[aria-label='{label}'] svg"))
+      }
+    }
+  }
+}
+
 test "the arrow keys and Space dive the falcon into the flock, even after a click on a button" {
   set_time_limit(15m)
   tab = open_marsh(address: "/?birds=1000")
