@@ -128,12 +128,17 @@ canvas { cursor: crosshair; outline: none; }
 .toolbar button { border-radius: 2rem; color: var(--ink); }
 .toolbar button:is([aria-pressed=true], [aria-expanded=true]) { background: rgb(255 196 130 / 24%); }
 
-/* With too little room for both, a button keeps its words, and with less still its icon. */
-@container (width < 36.5rem) { .toolbar .wide-only { display: none; } }
-@media (width > 46rem) {
-  @container (36.5rem <= width < 47rem) {
-    .toolbar > button { padding-inline: 0.45rem; }
-    .toolbar svg { display: none; }
+/* With too little room for both, a button keeps its words, and with less still its icon. The rule that
+   drops the icon lies inside the one that shows the words, so that no button can lose both. */
+.toolbar .words { display: none; }
+@media (width > 48rem) {
+  @container (width >= 36.5rem) {
+    .toolbar .words { display: inline; }
+
+    @container (width < 47rem) {
+      .toolbar > button { padding-inline: 0.45rem; }
+      .toolbar svg { display: none; }
+    }
   }
 }
 

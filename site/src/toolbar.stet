@@ -82,7 +82,7 @@ view SizeList(bird_count: BirdCount, on.choose: FlockSize) {
   >
     view label() {
       <Icon name={icons.bird}/>
-      <span class="wide-only">"Flock size"</span>
+      <span class="words">"Flock size"</span>
     }
     for size in FlockSize.all {
       <menus.RadioItem
@@ -114,6 +114,6 @@ view ToolButton(tool: Tool, children: view(), ...button) {
     ...
   >
     children()
-    <span class="wide-only">{tool.label}</span>
+    <span class="words">{tool.label}</span>
   </button>
 }
