@@ -15,6 +15,8 @@ FLAGS = [
     "--headless",
     "--remote-debugging-pipe",
     "--disable-background-networking",
+    "--disable-gpu-process-crash-limit",
+    "--disable-domain-blocking-for-3d-apis",
     "--enable-unsafe-webgpu",
     "--enable-features=Vulkan",
     "--use-vulkan=swiftshader",
@@ -27,6 +29,27 @@ DRAW_NOTHING = """
   for (const draw of ["draw", "drawIndexed", "drawIndirect", "drawIndexedIndirect"]) {
     GPURenderPassEncoder.prototype[draw] = () => {};
   }
+"""
+
+# While `isGpuLate` is true the GPU's answers are kept back, as a busy one's would be.
+LET_GPU_BE_LATE = """
+  var isGpuLate = false;
+  const mapAsync = GPUBuffer.prototype.mapAsync;
+  GPUBuffer.prototype.mapAsync = async function (...options) {
+    while (isGpuLate) await new Promise(wake => setTimeout(wake, 20));
+    return mapAsync.apply(this, options);
+  };
+"""
+
+# The page gives no frame more than a fifteenth of a second, however long it took.
+COUNT_SECONDS_PLAYED = """
+  var secondsPlayed = 0;
+  (function follow(before) {
+    requestAnimationFrame(now => {
+      secondsPlayed += Math.min((now - before) / 1000, 1 / 15);
+      follow(now);
+    });
+  })(0);
 """
 
 # This is only reached by a page that's stuck, so it's long enough for a very busy machine.
@@ -45,7 +68,8 @@ class Tab:
         target = self.call("Target.createTarget", url="about:blank")["targetId"]
         self.session = self.call("Target.attachToTarget", targetId=target, flatten=True)["sessionId"]
         self.call("Page.enable")
-        self.run_before_page(DRAW_NOTHING)
+        source = DRAW_NOTHING + LET_GPU_BE_LATE + COUNT_SECONDS_PLAYED
+        self.call("Page.addScriptToEvaluateOnNewDocument", source=source)
 
     def call(self, method, **params):
         """Sends a DevTools command, and returns its result."""
@@ -74,9 +98,6 @@ class Tab:
         assert "exceptionDetails" not in reply, reply
         return reply["result"].get("value")
 
-    def run_before_page(self, source):
-        self.call("Page.addScriptToEvaluateOnNewDocument", source=source)
-
     def visit(self, address):
         self.call("Page.navigate", url=self.origin + address)
 
@@ -88,6 +109,23 @@ class Tab:
 
     def texts(self, selector):
         return self.evaluate(f"[...document.querySelectorAll({selector!r})].map(it => it.innerText)")
+
+    def counts(self):
+        """The birds that are flying, roosting and in a roll, or nothing while the GPU is away."""
+        return [int(text.replace(",", "")) for text in self.texts(".captions dd")]
+
+    def set_gpu_late(self, is_late):
+        self.evaluate(f"isGpuLate = {json.dumps(is_late)}")
+
+    def crash_gpu(self):
+        """Returns when the page has a GPU again."""
+        self.call("Browser.crashGpuProcess")
+        self.wait_until("the GPU to go", lambda: not self.counts())
+        self.wait_until("the GPU to come back", self.counts)
+
+    def play_for(self, seconds):
+        end = self.evaluate("secondsPlayed") + seconds
+        self.wait_until("frames", lambda: self.evaluate("secondsPlayed") >= end)
 
     def wait_until(self, what, condition):
         deadline = time.monotonic() + PATIENCE_SECONDS
