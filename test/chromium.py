@@ -107,6 +107,10 @@ class Tab:
             width=width, height=height, deviceScaleFactor=1, mobile=False,
         )
 
+    def press(self, key):
+        for event in ["keyDown", "keyUp"]:
+            self.call("Input.dispatchKeyEvent", type=event, key=key)
+
     def texts(self, selector):
         return self.evaluate(f"[...document.querySelectorAll({selector!r})].map(it => it.innerText)")
 
