@@ -38,7 +38,7 @@ var choices = Choices {
 // The counts and the notes are always of the same flock.
 tested claim @counts.flying + @counts.roosting == @field_notes.bird_count
 
-// `dusk` arrives with the counts, which is too late for a skip at the start of a new evening.
+// `dusk` arrives with the counts, which can be well behind the sun.
 var is_before_sunset = starting_dusk() < world.sunset
 live can_hurry = @is_before_sunset or @choices.is_fading_out
 
@@ -75,8 +75,8 @@ task play {
   run while @has_gpu == true and @screen is some(canvas)
 
   var bird_count = @choices.bird_count
-  begin_notes(bird_count)
   var show = Playback(World(bird_count, dusk: starting_dusk()))
+  show_new_evening(bird_count, show.evening.dusk)
   var last_frame = await Window.next_frame(), next_count = 0.0
   loop {
     // This holds from frame to frame, and from one evening to the next.
@@ -90,7 +90,7 @@ task play {
     view = camera.wide_view(F32(max(canvas.width, 1)) / F32(max(canvas.height, 1)))
     if show.fade(seconds, edit @choices, @counts.flying) {
       bird_count = @choices.bird_count
-      begin_notes(bird_count)
+      show_new_evening(bird_count, show.evening.dusk)
     }
 
     show.advance(seconds, @choices, edit @input, view)
@@ -137,16 +137,15 @@ fn show_report(dive_report: Report, unaware: u32, bird_count: BirdCount) {
   @field_notes.add(dive_report, unaware)
 }
 
-// A report that's still on its way from the GPU belongs to the evening before.
-fn begin_notes(bird_count: BirdCount) {
+// Whatever is still on its way from the GPU belongs to the evening before. If that GPU was lost it
+// will never come, and waiting for it would hold up all that follows.
+fn show_new_evening(bird_count: BirdCount, dusk_now: F32) {
+  report.stop()
   note_dive.stop()
 
-  // So does a count, which wouldn't add up to a flock of another size.
-  if bird_count != @field_notes.bird_count {
-    report.stop()
-    @counts = Census { flying: bird_count }
-  }
-
+  @counts = Census { flying: bird_count }
+  @dusk = dusk_now
+  @is_before_sunset = dusk_now < world.sunset
   @field_notes.begin_evening(bird_count)
 }
 
