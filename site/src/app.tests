@@ -609,6 +609,89 @@ test "a new evening drops the report and any dive that's still open, and counts 
   expect report_title(tab).starts_with("Dive 1 yours")
 }
 
+// The page looks for its GPU two seconds after it has gone.
+fn lose_gpu_until_it_returns(tab: BrowserTab) {
+  tab.lose_gpu(missing_for: 1s)
+  wait(2s)
+}
+
+fn story(tab: BrowserTab) -> Text { tab.texts(css(".story")).join("") }
+
+const opening_story = "Each bird is watching its seven nearest neighbors."
+
+// A hurried sun that's up takes 4⅛ seconds to set, so a fade and a second evening would be too
+// slow.
+fn is_sun_hurried_down(tab: BrowserTab) -> Bool {
+  always(() => tab.is_enabled("Skip to sunset"), () => wait(3900ms))
+  wait(500ms)
+  tab.is_disabled("Skip to sunset")
+}
+
+test "a skip doesn't outlast an evening that's lost with the GPU, and the next can have its own" {
+  set_time_limit(30m)
+  tab = open_undrawn("/?birds=1000")
+  tab.press("t")
+  wait(20s)
+  lose_gpu_until_it_returns(tab)
+  wait(19s)
+  expect tab.is_enabled("Skip to sunset")
+
+  tab.click("Skip to sunset")
+  wait(4s)
+  expect tab.is_disabled("Skip to sunset")
+}
+
+test "a size that's chosen just before the GPU goes, or while it's away, begins one evening" {
+  set_time_limit(15m)
+  tab = open_undrawn("/?birds=1500&dusk=0.7")
+  is_chosen_first = each(true, false)
+  if is_chosen_first { tab.press("1") } else { tab.lose_gpu(missing_for: 1s) }
+  wait(400ms)
+  if is_chosen_first { tab.lose_gpu(missing_for: 1s) } else { tab.press("1") }
+
+  wait(if is_chosen_first { 2s } else { 1600ms })
+  expect story(tab) == opening_story and counts_shown(tab) == [2000, 0, 0]
+  tab.press("t")
+  expect is_sun_hurried_down(tab)
+}
+
+test "a skip in a fade that the GPU's loss cuts short hurries the new evening, and no other" {
+  set_time_limit(30m)
+  tab = open_undrawn("/?birds=1000")
+  tab.press("n")
+  tab.press("t")
+  wait(400ms)
+  lose_gpu_until_it_returns(tab)
+  expect story(tab) == opening_story and is_sun_hurried_down(tab)
+
+  wait(14s)
+  lose_gpu_until_it_returns(tab)
+  expect not is_sun_hurried_down(tab)
+}
+
+test "while the GPU is away, a skip counts only for a new evening that I've asked for" {
+  set_time_limit(15m)
+  tab = open_undrawn("/?birds=1000")
+  tab.lose_gpu(missing_for: 1s)
+  asks_for_evening = each(true, false)
+  if asks_for_evening { tab.press("n") }
+  tab.press("t")
+  wait(2s)
+  expect is_sun_hurried_down(tab) == asks_for_evening
+}
+
+test "once a new evening has begun, a loss of the GPU goes back to the address's dusk" {
+  set_time_limit(15m)
+  tab = open_undrawn("/?birds=1000&dusk=0.9")
+  tab.press("n")
+  wait(3s)
+  expect tab.is_enabled("Skip to sunset")
+
+  lose_gpu_until_it_returns(tab)
+  always(() => tab.is_disabled("Skip to sunset"), () => wait(5s))
+  expect counts_shown(tab)[1] > 0
+}
+
 // The best of the evening and of the visit, and the birds that have seen no dive.
 fn summary(tab: BrowserTab) -> List<Text> { tab.texts(css(".field-notes dd")) }
 
