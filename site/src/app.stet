@@ -18,12 +18,13 @@ import ./picture
 import ./playback { Choices, Playback }
 import ./reports { FieldNotes, LatestReport }
 import ./toolbar { FlockSize, Tool, Toolbar }
-import ./world { World, step_seconds }
+import ./world { step_seconds }
 
 const milliseconds_between_counts = 200.0
 
 var screen: HTMLCanvasElement? = none
 var has_gpu: Bool? = none
+var has_lost_a_gpu = false
 var input = Controls()
 var counts = Census { flying: flock_size() }
 var field_notes = Notes(flock_size())
@@ -56,7 +57,7 @@ task find_gpu {
     @has_gpu = await gpu.start()
     if @has_gpu == true {
       await gpu.lost()
-      @has_gpu = none
+      (@has_gpu, @has_lost_a_gpu) = (none, true)
     }
 
     await sleep(2s)
@@ -75,7 +76,7 @@ task play {
   run while @has_gpu == true and @screen is some(canvas)
 
   var bird_count = @choices.bird_count
-  var show = Playback(World(bird_count, dusk: starting_dusk()))
+  var show = Playback.on_new_gpu(edit @choices, starting_dusk(), @has_lost_a_gpu)
   show_new_evening(bird_count, show.evening.dusk)
   var last_frame = await Window.next_frame(), next_count = 0.0
   loop {

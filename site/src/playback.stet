@@ -40,6 +40,25 @@ pub type Playback { pub readonly evening: World, pub readonly light: F64 = 1.0, 
 
 pub fn Playback.new(take evening: World) -> Playback { Playback { evening } }
 
+// The evening that begins when the page gets a GPU. If a new one was asked for, this is that one.
+// Otherwise it begins at `opening_dusk`, and after a loss any skip was for the evening that's gone.
+pub fn Playback.on_new_gpu(
+  edit choices: Choices,
+  opening_dusk: F32,
+  is_after_loss: Bool,
+) -> Playback {
+  claim result.evening.starlings.accounts_for(choices.bird_count) and result.evening.has_sound_log()
+  claim identical(result.evening.dusk, if old choices.is_fading_out { 0 } else { opening_dusk })
+  claim choices.bird_count == old choices.bird_count
+
+  // No second evening is left to follow this one, and no skip serves two.
+  claim not choices.is_fading_out
+  claim choices.skips_to_sunset
+    == (old choices.skips_to_sunset and (old choices.is_fading_out or not is_after_loss))
+
+  Playback(World(choices.bird_count, dusk: opening_dusk))
+}
+
 // Frames fall between steps, so they show the world this many seconds before its latest one.
 pub fn Playback.lag(self) -> F32 { F32(step_seconds - @unspent) }
 
@@ -55,6 +74,11 @@ pub fn Playback.fade(edit self, seconds: F64, edit choices: Choices, flying: Int
 
   claim choices.bird_count == old choices.bird_count
   claim if old @evening.has_sound_log() { @evening.has_sound_log() }
+
+  // A skip reaches the next evening only if this one was already fading out.
+  claim if choices.skips_to_sunset and (result or choices.is_fading_out) {
+    old choices.skips_to_sunset and old choices.is_fading_out
+  }
 
   if @evening.is_over(flying) and not choices.is_fading_out { choices.ask_for_new_evening() }
   change = if choices.is_fading_out { -seconds } else { seconds }

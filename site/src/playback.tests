@@ -35,6 +35,13 @@ test "the sun is only hurried as far as sunset, and not in the next evening" {
   expect show.light == 1.0 and show.evening.dusk < 0.01
 }
 
+test "a skip before the page has found its first GPU hurries the opening evening" {
+  var choices = Choices { ..usual_choices, skips_to_sunset: true }
+  var show = Playback.on_new_gpu(edit choices, 0.5, false)
+  show.play(1, edit choices, flying: 1000)
+  expect show.evening.dusk > 0.55
+}
+
 type Start = sun_up | after_sunset | end_of_night
 
 fn Start.playback(self) -> Playback {
@@ -45,12 +52,13 @@ fn Start.playback(self) -> Playback {
   }
 }
 
-type Event = skip | new_evening | choose(is_larger: Bool) | frame
+type Event = skip | new_evening | choose(is_larger: Bool) | frame | new_gpu
 
 // Which evenings the viewer expects to be hurried.
 data Hopes { is_fading: Bool = false, hurries_this: Bool = false, hurries_next: Bool = false }
 
 // A frame here has a third of a fade in it, and one step of the world, which shows the sun's pace.
+// There are no frames while the GPU is away, so what comes just before `new_gpu` is asked for then.
 test "in any order of asking, evenings have the size chosen last, and are hurried just if asked" (
   start: Start,
   events: List<Event>,
@@ -58,6 +66,7 @@ test "in any order of asking, evenings have the size chosen last, and are hurrie
   set_time_limit(5m)
   var show = start.playback(), choices = usual_choices, input = Controls()
   var hopes = Hopes {}, chosen: BirdCount = 1000, in_sky = 1000
+  var is_night = start is :end_of_night
   for event in events + List.filled(7, Event.frame) {
     match event {
       :skip => {
@@ -74,13 +83,23 @@ test "in any order of asking, evenings have the size chosen last, and are hurrie
         if size != chosen { hopes = Hopes { is_fading: true } }
         chosen = size
       }
+      :new_gpu => {
+        show = Playback.on_new_gpu(edit choices, 0.25, true)
+        expect show.evening.dusk == if hopes.is_fading { 0 } else { 0.25 }
+        (hopes, in_sky) = (Hopes { hurries_this: hopes.hurries_next }, chosen)
+        is_night = false
+      }
       :frame => {
         light = show.light
         has_begun = show.fade(0.3, edit choices, 0)
         expect has_begun == (show.light == 0.0)
-        if show.light < light { hopes.is_fading = true }
+        if show.light < light {
+          expect hopes.is_fading or is_night  // Only the end of a night fades unasked.
+          hopes.is_fading = true
+        }
+
         if show.light == 0.0 { hopes = Hopes { hurries_this: hopes.hurries_next } }
-        if has_begun { in_sky = chosen }
+        if has_begun { (in_sky, is_night) = (chosen, false) }
         expect show.evening.starlings.birds.size == in_sky
 
         dusk = show.evening.dusk
