@@ -40,7 +40,7 @@ pub type Playback { pub readonly evening: World, pub readonly light: F64 = 1.0, 
 
 pub fn Playback.new(take evening: World) -> Playback { Playback { evening } }
 
-// The evening that begins when the page gets a GPU. If a new one was asked for, this is that one.
+// The evening that begins when the page gets a GPU. If a new one was on its way, this is that one.
 // Otherwise it begins at `opening_dusk`, and after a loss any skip was for the evening that's gone.
 pub fn Playback.on_new_gpu(
   edit choices: Choices,
@@ -56,7 +56,9 @@ pub fn Playback.on_new_gpu(
   claim choices.skips_to_sunset
     == (old choices.skips_to_sunset and (old choices.is_fading_out or not is_after_loss))
 
-  Playback(World(choices.bird_count, dusk: opening_dusk))
+  was_fading_out = replace(edit choices.is_fading_out, false)
+  if is_after_loss and not was_fading_out { choices.skips_to_sunset = false }
+  Playback(World(choices.bird_count, dusk: if was_fading_out { 0 } else { opening_dusk }))
 }
 
 // Frames fall between steps, so they show the world this many seconds before its latest one.
