@@ -1024,6 +1024,33 @@ fn is_inside(box: BoundingBox, screen: Screen) -> Bool {
     and bottom_of(box) <= F64(screen.height)
 }
 
+test "in a small window, the notes can be read, and the report is there once they close" {
+  set_time_limit(15m)
+  tab = open_undrawn("/?birds=1000", screen: Screen { width: 640, height: 280 })
+  tab.press("f")
+  wait(7s)
+  for (width, height) in [(u16(640), u16(280)), (568, 260), (360, 350)] {
+    tab.resize(width, height)
+    panel = tab.bounding_box(css(".field-notes"))
+    expect panel.height >= 80.0 and is_inside(panel, Screen { width, height })
+    expect not panel.overlaps(tab.bounding_box(css(".toolbar")))
+
+    tab.scroll_by(css(".field-notes"), 0.0, 5000.0)
+    row = tab.bounding_box(css("tbody tr"))
+    expect tab.texts(css("td:first-child")) == ["Dive 1 the falcon’s own"]
+    expect row.y >= max(panel.y, bottom_of(tab.bounding_box(css("th:first-child")))) - 1.0
+    expect bottom_of(row) <= bottom_of(panel)
+
+    tab.press("f")
+    expect tab.is_visible(css(".report")) and report_title(tab) == "Dive 1 the falcon’s own"
+    tab.press("f")
+  }
+
+  tab.press("space")
+  wait(3s)
+  expect not tab.is_visible(css(".report")) and announced(tab).starts_with("Your dive 2")
+}
+
 test "on a phone, six buttons lie below the roost, and each size can be pressed over the notes" {
   set_time_limit(15m)
   has_touch = each(true, false)
