@@ -111,6 +111,12 @@ class Tab:
         for event in ["keyDown", "keyUp"]:
             self.call("Input.dispatchKeyEvent", type=event, key=key)
 
+    def dive_at(self, x, y):
+        mouse = {"x": x, "y": y, "button": "left", "clickCount": 1}
+        self.call("Input.dispatchMouseEvent", type="mousePressed", **mouse)
+        self.play_for(0.5)
+        self.call("Input.dispatchMouseEvent", type="mouseReleased", **mouse)
+
     def texts(self, selector):
         return self.evaluate(f"[...document.querySelectorAll({selector!r})].map(it => it.innerText)")
 

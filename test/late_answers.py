@@ -13,19 +13,12 @@ WATCH = """
 """
 
 
-def dive_into_flock(tab):
-    mouse = {"x": 160, "y": 120, "button": "left", "clickCount": 1}
-    tab.call("Input.dispatchMouseEvent", type="mousePressed", **mouse)
-    tab.play_for(0.3)
-    tab.call("Input.dispatchMouseEvent", type="mouseReleased", **mouse)
-
-
 def check(tab, key, birds):
     """With no key, a crash ends the evening."""
     tab.visit("/?birds=1000&dusk=0.9")
     tab.wait_until("the landing", lambda: tab.counts() and tab.counts()[1] > 0)
     tab.set_gpu_late(True)
-    dive_into_flock(tab)
+    tab.dive_at(160, 120)
     tab.play_for(3)
 
     if key:
@@ -43,7 +36,7 @@ def check(tab, key, birds):
     tab.play_for(0.5)
     assert set(tab.evaluate("[...shown]")) <= {"0 roosting"}, tab.evaluate("[...shown]")
 
-    dive_into_flock(tab)
+    tab.dive_at(160, 120)
     tab.wait_until("a fresh count", lambda: tab.counts() != [birds, 0, 0])
     tab.wait_until("a fresh report", lambda: "yours" in "".join(tab.texts(".report h2")))
 

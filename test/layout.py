@@ -1,5 +1,6 @@
 #!/usr/bin/env python3
 """Checks the page's layout in windows of many shapes, with text of several sizes."""
+import contextlib
 import random
 
 import chromium
@@ -22,10 +23,52 @@ BLANK_BUTTONS = """
   })
 """
 
+# What's wrong with the open notes, if anything.
+FAULTS_OF_NOTES = """{
+  const find = selector => document.querySelector(selector);
+  const box = selector => find(selector).getBoundingClientRect();
+  const shows = selector => find(selector)?.checkVisibility();
+  const gaveWay = selector => find(selector) && !shows(selector);
+  const overlap = (a, b) => a.left < b.right && b.left < a.right && a.top < b.bottom && b.top < a.bottom;
+  const rem = parseFloat(getComputedStyle(document.documentElement).fontSize);
+  const notes = find(".field-notes"), panel = box(".field-notes");
 
-def hold_still(tab):
-    """Stops the page's frames, so that only the window changes."""
-    tab.evaluate("window.requestAnimationFrame = () => 0")
+  const canReach = row => {
+    const top = () => Math.max(panel.top, box("th").bottom);
+    notes.scrollTop += row.getBoundingClientRect().bottom - panel.bottom + 1;
+    const place = row.getBoundingClientRect();
+    return place.top >= top() - 1 && place.bottom <= panel.bottom + 1;
+  };
+
+  // The height that the notes, the report and the invitation have to share.
+  const room = (innerHeight > innerWidth ? innerHeight - 0.41 * innerWidth : box(".toolbar").top)
+    - box(".captions").bottom;
+
+  Object.entries({
+    "too short": panel.height < 80 && notes.scrollHeight > notes.clientHeight,
+    "outside the window": panel.left < 0 || panel.right > innerWidth || panel.bottom > innerHeight,
+    "on the roost": innerHeight > innerWidth && panel.bottom > innerHeight - 0.4 * innerWidth,
+    "on something else": [".toolbar", "hgroup", ".captions dl", ".report", ".invitation"]
+      .some(other => shows(other) && overlap(panel, box(other))),
+    "a row is out of reach": rem <= 16 && ![...notes.querySelectorAll("tbody tr")].every(canReach),
+    "the counts or the announcer gave way": !shows(".captions dl") || !shows("main [role=status]"),
+    "the title gave way at the usual size of text": rem <= 16 && gaveWay("hgroup"),
+    "the report gave way before the invitation": gaveWay(".report") && shows(".invitation"),
+    "the report gave way with room to spare": gaveWay(".report") && room > 14 * rem,
+    "the invitation gave way with room to spare": gaveWay(".invitation") && room > 18 * rem,
+  }).filter(([_, isWrong]) => isWrong).map(([fault]) => fault)
+}"""
+
+LONGEST_STORY = "It’s too dark to hunt. Another evening is on its way."
+
+
+@contextlib.contextmanager
+def held_still(tab):
+    """Keeps back the page's frames, so that only the window changes."""
+    tab.evaluate("var ask = requestAnimationFrame, asked = []; requestAnimationFrame = f => asked.push(f)")
+    yield
+    tab.resize(640, 448)
+    tab.evaluate("requestAnimationFrame = ask; asked.forEach(f => ask(f))")
 
 
 def each_window(tab, windows_for):
@@ -57,9 +100,40 @@ def check_buttons(tab):
     assert not faults, f"a button is blank in {len(faults)} windows: {faults}"
 
 
+def windows_for_notes(_):
+    """Most are small, since that's where the room runs out."""
+    smallest = [(width, height) for width in (320, 360, 568, 640) for height in (260, 280, 321, 350)]
+    return smallest + [
+        (draw.randint(320, widest), draw.randint(260, tallest))
+        for widest, tallest in [(450, 450), (760, 560), (1400, 1200)]
+        for _ in range(50)
+    ]
+
+
+def check_notes(tab, when):
+    with held_still(tab):
+        tab.evaluate(f"document.querySelector('.story').firstChild.data = {LONGEST_STORY!r}")
+        faults = [
+            f"{window}: {', '.join(found)}"
+            for window in each_window(tab, windows_for_notes)
+            if (found := tab.evaluate(FAULTS_OF_NOTES))
+        ]
+    assert not faults, f"{when}, the notes are wrong in {len(faults)} windows: {faults}"
+
+
 with chromium.open_tab() as tab:
     tab.resize(640, 448)
     tab.visit("/?birds=1000")
     tab.wait_until("the toolbar", lambda: tab.texts(".toolbar"))
-    hold_still(tab)
-    check_buttons(tab)
+    with held_still(tab):
+        check_buttons(tab)
+
+    tab.press("f")
+    check_notes(tab, "before any report")
+    tab.wait_until("the falcon's report", lambda: tab.texts(".report h2"))
+    check_notes(tab, "with the invitation, a report and the aim")
+    tab.press("n")
+    tab.play_for(1)
+    tab.dive_at(320, 160)
+    tab.wait_until("a best", lambda: tab.texts(".report mark"))
+    check_notes(tab, "with a best")
