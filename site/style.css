@@ -11,8 +11,11 @@ canvas { cursor: crosshair; outline: none; }
 
 .overlay {
   --edge: 1.5rem; --glow: #ffc98f; --night: #281c2e;
-  position: fixed; inset: 0 0 5rem; pointer-events: none; display: flex; flex-direction: column;
+  position: fixed; inset: 0; pointer-events: none; display: flex; flex-direction: column;
 }
+
+/* The room that the report and the notes share, which stops short of the toolbar. */
+.below-captions { container: room / size; flex: 1; padding-bottom: 4.5rem; display: flex; flex-direction: column; }
 
 .captions {
   padding: 1.1rem 1.5rem 0.6rem;
@@ -45,7 +48,7 @@ canvas { cursor: crosshair; outline: none; }
 .report dl + .aim { margin-top: 0.3rem; }
 
 .field-notes {
-  align-self: start; box-sizing: border-box; width: min(26rem, 100% - 2 * var(--edge)); min-height: 0;
+  align-self: start; box-sizing: border-box; width: min(26rem, 100% - 2 * var(--edge)); min-height: 80px;
   margin: 0.4rem var(--edge) 0; padding: 0.55rem 0.7rem; border-radius: 0.7rem; background: var(--night);
   position: relative; overflow-y: auto; scrollbar-width: thin; pointer-events: auto;
 }
@@ -72,22 +75,57 @@ canvas { cursor: crosshair; outline: none; }
   font: 600 0.68rem/1 var(--font-sans); white-space: nowrap;
 }
 
-/* The notes go under the title, across from the report. */
-@media (min-width: 41rem) and (orientation: landscape), (width > 46rem) {
-  .overlay { display: grid; grid-template: auto minmax(0, 1fr) / minmax(0, 1fr) auto; }
-  .captions { grid-column: 1 / 3; }
-  .report { grid-area: 2 / 2; align-self: start; width: min(22rem, 46vw); margin-left: 0.4rem; }
-  .field-notes { grid-area: 2 / 1; width: min(26rem, 100% - var(--edge)); max-height: 100%; margin-block: 0; }
-}
-
-/* The notes stop short of the toolbar, and of the invitation while that shows. */
-@media (orientation: landscape) {
-  .overlay:has(.invitation) { bottom: 7.25rem; }
+/* The invitation shares that room with open notes, unless it fits over the roost. */
+@media (orientation: landscape), (width < 20rem) {
+  .overlay:has(.field-notes) .invitation {
+    position: relative; inset: 0.25rem 0 auto; order: 1; grid-area: 2 / 1 / 3 / 3;
+    box-sizing: border-box; max-width: calc(100% - 2rem); margin-top: auto;
+  }
 }
 
 /* The highest roosting place is never more than 40% of the width from the foot of such a window. */
 @media (orientation: portrait) {
-  .overlay { bottom: 41vw; }
+  .below-captions { padding-bottom: 41vw; }
+}
+
+/* The notes go under the title, across from the report. */
+@media (min-width: 41rem) and (orientation: landscape), (width > 46rem) {
+  .below-captions { display: grid; grid-template: minmax(0, 1fr) auto / minmax(0, 1fr) auto; }
+  .report { grid-area: 1 / 2; align-self: start; width: min(22rem, 46vw); margin-left: 0.4rem; }
+  .field-notes { grid-area: 1 / 1; width: min(26rem, 100% - var(--edge)); max-height: 100%; margin-block: 0; }
+
+  @container room (height < calc(80px + 3rem)) { .overlay:has(.field-notes) .invitation { display: none; } }
+}
+
+/* Otherwise they go under the report, and to leave them 80 pixels the invitation gives way, and then the
+   report. That can take 7rem with its figures and the aim, 4.6rem with just the figures, and 3rem with
+   just the aim. The invitation can take 2.4rem, or 3.3rem where it wraps. */
+@media (width < 41rem), (width <= 46rem) and (orientation: portrait) {
+  .overlay:has(.field-notes) {
+    @media (orientation: landscape), (width < 20rem) {
+      @container room (height < calc(80px + 6.7rem)) { .invitation { display: none; } }
+      @container room (height < calc(80px + 9.7rem)) or ((width < 25rem) and (height < calc(80px + 11rem))) {
+        &:has(.report dl) .invitation { display: none; }
+      }
+    }
+
+    @container room (height < calc(80px + 7.1rem)) {
+      &:has(.report dl + .aim) :is(.invitation, .report) { display: none; }
+    }
+    @container room (height < calc(80px + 4.8rem)) { .invitation, .report { display: none; } }
+  }
+
+  @container room (height < calc(80px + 8.5rem)) {
+    .field-notes { margin-top: 0.15rem; }
+
+    /* A row that runs to three lines wouldn't fit below headings that stay in view. */
+    @container room (width < 26rem) { .field-notes th { position: static; } }
+  }
+}
+
+/* With larger text than usual, a small window has no room for the title as well. */
+@media (height < 16rem), (width < 20rem) and (height < 22rem) {
+  .overlay:has(.field-notes) hgroup { display: none; }
 }
 
 @media (max-height: 30rem), (max-width: 23rem) {

@@ -31,6 +31,7 @@ FAULTS_OF_NOTES = """{
   const gaveWay = selector => find(selector) && !shows(selector);
   const overlap = (a, b) => a.left < b.right && b.left < a.right && a.top < b.bottom && b.top < a.bottom;
   const rem = parseFloat(getComputedStyle(document.documentElement).fontSize);
+  const isUpright = innerHeight >= innerWidth;
   const notes = find(".field-notes"), panel = box(".field-notes");
 
   const canReach = row => {
@@ -41,21 +42,21 @@ FAULTS_OF_NOTES = """{
   };
 
   // The height that the notes, the report and the invitation have to share.
-  const room = (innerHeight > innerWidth ? innerHeight - 0.41 * innerWidth : box(".toolbar").top)
+  const room = (isUpright ? innerHeight - 0.41 * innerWidth : box(".toolbar").top)
     - box(".captions").bottom;
 
   Object.entries({
     "too short": panel.height < 80 && notes.scrollHeight > notes.clientHeight,
     "outside the window": panel.left < 0 || panel.right > innerWidth || panel.bottom > innerHeight,
-    "on the roost": innerHeight > innerWidth && panel.bottom > innerHeight - 0.4 * innerWidth,
+    "on the roost": isUpright && panel.bottom > innerHeight - 0.4 * innerWidth,
     "on something else": [".toolbar", "hgroup", ".captions dl", ".report", ".invitation"]
       .some(other => shows(other) && overlap(panel, box(other))),
     "a row is out of reach": rem <= 16 && ![...notes.querySelectorAll("tbody tr")].every(canReach),
     "the counts or the announcer gave way": !shows(".captions dl") || !shows("main [role=status]"),
     "the title gave way at the usual size of text": rem <= 16 && gaveWay("hgroup"),
     "the report gave way before the invitation": gaveWay(".report") && shows(".invitation"),
-    "the report gave way with room to spare": gaveWay(".report") && room > 14 * rem,
-    "the invitation gave way with room to spare": gaveWay(".invitation") && room > 18 * rem,
+    "the report gave way with room to spare": gaveWay(".report") && room > 80 + 8.5 * rem,
+    "the invitation gave way with room to spare": gaveWay(".invitation") && room > 80 + 12.5 * rem,
   }).filter(([_, isWrong]) => isWrong).map(([fault]) => fault)
 }"""
 
@@ -68,6 +69,7 @@ def held_still(tab):
     tab.evaluate("var ask = requestAnimationFrame, asked = []; requestAnimationFrame = f => asked.push(f)")
     yield
     tab.resize(640, 448)
+    tab.call("Page.setFontSizes", fontSizes={"standard": 16})
     tab.evaluate("requestAnimationFrame = ask; asked.forEach(f => ask(f))")
 
 
@@ -134,6 +136,6 @@ with chromium.open_tab() as tab:
     check_notes(tab, "with the invitation, a report and the aim")
     tab.press("n")
     tab.play_for(1)
-    tab.dive_at(320, 160)
+    tab.dive_at(450, 210)  # This is past the flock, and clear of the notes.
     tab.wait_until("a best", lambda: tab.texts(".report mark"))
     check_notes(tab, "with a best")

@@ -8,7 +8,7 @@ import widgets/shortcuts
 import widgets/tooltips
 import ./address
 import ./camera
-import ./captions { Captions }
+import ./captions { Captions, Invitation }
 import ./census { Census, Tally }
 import ./controls { Controls }
 import ./dive_log { Pending, Report }
@@ -213,20 +213,23 @@ view Page() {
     ></canvas>
     if @has_gpu == true {
       <div class="overlay">
-        <Captions counts={@counts} dusk={@dusk} is_playing={@input.is_in_use()}/>
-        <LatestReport notes={@field_notes}/>
-        <div class="toolbar-room">
-          <Toolbar
-            has_binoculars={@choices.has_binoculars}
-            is_slow={@choices.is_slow}
-            can_hurry={@can_hurry}
-            shows_notes={@shows_notes}
-            bird_count={@choices.bird_count}
-            on.use={use_tool(value)}
-            on.choose={choose_size(value)}
-          />
+        <Captions counts={@counts} dusk={@dusk}/>
+        <div class="below-captions">
+          <Invitation dusk={@dusk} is_playing={@input.is_in_use()}/>
+          <LatestReport notes={@field_notes}/>
+          <div class="toolbar-room">
+            <Toolbar
+              has_binoculars={@choices.has_binoculars}
+              is_slow={@choices.is_slow}
+              can_hurry={@can_hurry}
+              shows_notes={@shows_notes}
+              bird_count={@choices.bird_count}
+              on.use={use_tool(value)}
+              on.choose={choose_size(value)}
+            />
+          </div>
+          if @shows_notes { <FieldNotes notes={@field_notes}/> }
         </div>
-        if @shows_notes { <FieldNotes notes={@field_notes}/> }
       </div>
       <tooltips.Tooltips/>
     }

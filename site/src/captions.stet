@@ -2,7 +2,7 @@
 import ./census { Census }
 import ./world
 
-pub view Captions(counts: Census, dusk: F32, is_playing: Bool) {
+pub view Captions(counts: Census, dusk: F32) {
   <header class="captions">
     <hgroup>
       <h1>"Starlings Before the Roost"</h1>
@@ -14,6 +14,9 @@ pub view Captions(counts: Census, dusk: F32, is_playing: Bool) {
       <Count label="in a roll" birds={counts.rolling}/>
     </dl>
   </header>
+}
+
+pub view Invitation(dusk: F32, is_playing: Bool) {
   if not is_playing and dusk < world.sunset {
     <p class="invitation">"You are the falcon. Point to fly, and press to dive."</p>
   }
