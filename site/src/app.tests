@@ -376,6 +376,57 @@ test "where the close-up is in a corner, the toolbar stays clear of it" {
   expect tab.texts(css(".toolbar button")) == Tool.all.map(tool => "{tool.label}") + ["Flock size"]
 }
 
+fn points_across(left: F64, width: F64, y: F64) -> List<(F64, F64)> {
+  List.filled_by(12, k => (left + (width - 1.0) * F64(k) / 11.0, y))
+}
+
+fn colors_at(tab: BrowserTab, points: [(F64, F64)]) -> List<TestColor> {
+  play_for(tab, 35ms)
+  points.map(((x, y)) => tab.color_at(css("canvas"), x, y))
+}
+
+// Which points change color when the close-up is hidden. The page has to be in slow motion.
+fn are_on_close_up(tab: BrowserTab, points: [(F64, F64)]) -> List<Bool> {
+  shown = colors_at(tab, points)
+  tab.press("b")
+  hidden = colors_at(tab, points)
+  tab.press("b")
+  List.filled_by(points.size, k => {
+    (a, b) = (shown[k], hidden[k])
+    (a.r - b.r).abs() + (a.g - b.g).abs() + (a.b - b.b).abs() > 20
+  })
+}
+
+// The close-up is lower than the captions, so it would cross the foot of any that it touched.
+fn expect_close_up_between_captions_and_roost(tab: BrowserTab, screen: Screen) {
+  tab.resize(screen.width, screen.height)
+  (width, roost) = (F64(screen.width), F64(screen.pixel_of(highest_perch()).y))
+  feet = tab.bounding_boxes(css("hgroup, .captions dl"))
+    .flat_map(box => points_across(box.x, box.width, bottom_of(box)))
+  must_be_clear = feet + points_across(0.0, width, roost)
+  between = points_across(0.0, width, (feet[12].1 + roost) / 2.0)
+
+  found = are_on_close_up(tab, must_be_clear + between)
+  expect found[..must_be_clear.size].count(is_on => is_on) == 0
+  expect found[must_be_clear.size..].count(is_on => is_on) >= 2
+}
+
+test "on a small upright phone, the close-up lies below the counts and above the roost" {
+  set_time_limit(30m)
+  tab = open_on(Screen { width: 320, height: 520 }, true)
+  for has_report in [false, true] {
+    if has_report { play_for(tab, 6600ms) }
+    expect (report_title(tab) != "") == has_report
+
+    tab.press("s")
+    for (width, height) in [(u16(320), u16(520)), (320, 568), (360, 560), (375, 553)] {
+      expect_close_up_between_captions_and_roost(tab, Screen { width, height })
+    }
+
+    tab.press("s")
+  }
+}
+
 test "around the width of a phone held sideways, each button shows an icon or words" {
   set_time_limit(30m)
   tab = open_on(phone, true)
