@@ -367,7 +367,8 @@ test "where the close-up is in a corner, the toolbar stays clear of it" {
     for height in [u16(360), 600, width] {
       tab.resize(width, height)
       bar = tab.bounding_box(css(".toolbar"))
-      expect bar.x + bar.width < binoculars.left_edge_in(Screen { width, height })
+      (center, radius) = binoculars.circle_in(Screen { width, height })
+      expect bar.x + bar.width < F64(center.x - radius)
     }
   }
 
@@ -424,6 +425,23 @@ test "on a small upright phone, the close-up lies below the counts and above the
     }
 
     tab.press("s")
+  }
+}
+
+// The close-up leaves its corner at a height of 1.4 widths, and the captions grow at 481 pixels.
+test "in windows of any shape, the close-up is clear of the captions, even of the longest line" {
+  set_time_limit(30m)
+  tab = open_undrawn(each("/?birds=1000", "/?birds=1000&dusk=1"))
+  for width in [u16(320), 343, 360, 375, 400, 440, 480, 568, 736, 1400] {
+    for height in [u16(260), 481, width * 7 / 5, width * 7 / 5 + 1, width * 8 / 5, width * 2] {
+      tab.resize(width, height)
+      (center, radius) = binoculars.circle_in(Screen { width, height })
+      for box in tab.bounding_boxes(css("h1, .story, .captions dl div")) {
+        (x, y) = (F64(center.x), F64(center.y))
+        nearest = (x.clamp(box.x, box.x + box.width), y.clamp(box.y, bottom_of(box)))
+        expect (nearest.0 - x).hypot(nearest.1 - y) > F64(radius)
+      }
+    }
   }
 }
 

@@ -12,8 +12,8 @@ test "in a tall window, the close-up lies above the roost" (width: u8, extra_hei
   expect center.y + radius < top_of_roost
 }
 
-// The close-up's left edge, in pixels.
-pub fn left_edge_in(screen: Screen) -> F64 {
+// The close-up's center and radius, in pixels.
+pub fn circle_in(screen: Screen) -> (Vec2, F32) {
   (center, radius) = place_in(screen.view())
-  F64(screen.pixel_of(center - vec2(radius, 0)).x)
+  (screen.pixel_of(center), radius * F32(screen.width) / screen.view().size.x)
 }
