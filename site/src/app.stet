@@ -2,6 +2,7 @@
 import browser
 import gpu
 import graphics
+import page
 import router
 import shading { saturate, vec2 }
 import widgets/shortcuts
@@ -97,13 +98,19 @@ task play {
     show.advance(seconds, @choices, edit @input, view)
     for pending in show.take_reports() { note_dive(pending, bird_count) }
     @is_before_sunset = show.evening.dusk < world.sunset
-    picture.draw(canvas, show, view, @choices.has_binoculars)
+    picture.draw(canvas, show, view, @choices.has_binoculars, captions_share(canvas))
 
     if now >= next_count {
       next_count = now + milliseconds_between_counts
       report(Tally(show.evening.starlings), show.evening.dusk, bird_count)
     }
   }
+}
+
+// How much of the picture's height the captions take, which depends on how their words wrap.
+fn captions_share(canvas: HTMLCanvasElement) -> F32 {
+  room = page.rect(".below-captions") else return 0
+  F32(room.y) / F32(max(canvas.client_height, 1))
 }
 
 // Frames go on being drawn while this waits for the GPU.

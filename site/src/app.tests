@@ -1,6 +1,7 @@
 import test_tabs {
   BoundingBox, BrowserTab, TestColor, becomes_true, css, open_blank_tab, open_tab, role, wait,
 }
+import shading { Vec2 }
 import ./binoculars
 import ./helpers { Screen, highest_perch, lowest_perch, phone }
 
@@ -359,6 +360,10 @@ test "in any tall window, the toolbar lies below the roost" {
   }
 }
 
+fn close_up_in(tab: BrowserTab, screen: Screen) -> (Vec2, F32) {
+  binoculars.circle_in(screen, tab.bounding_box(css(".below-captions")).y)
+}
+
 test "where the close-up is in a corner, the toolbar stays clear of it" {
   set_time_limit(30m)
   tab = open_on(phone, each(true, false))
@@ -367,7 +372,7 @@ test "where the close-up is in a corner, the toolbar stays clear of it" {
     for height in [u16(360), 600, width] {
       tab.resize(width, height)
       bar = tab.bounding_box(css(".toolbar"))
-      (center, radius) = binoculars.circle_in(Screen { width, height })
+      (center, radius) = close_up_in(tab, Screen { width, height })
       expect bar.x + bar.width < F64(center.x - radius)
     }
   }
@@ -405,7 +410,7 @@ fn expect_close_up_between_captions_and_roost(tab: BrowserTab, screen: Screen) {
   feet = tab.bounding_boxes(css("hgroup, .captions dl"))
     .flat_map(box => points_across(box.x, box.width, bottom_of(box)))
   must_be_clear = feet + points_across(0.0, width, roost)
-  between = points_across(0.0, width, (feet[12].1 + roost) / 2.0)
+  between = points_across(0.0, width, feet[12].1 + width * 0.2)
 
   found = are_on_close_up(tab, must_be_clear + between)
   expect found[..must_be_clear.size].count(is_on => is_on) == 0
@@ -435,7 +440,7 @@ test "in windows of any shape, the close-up is clear of the captions, even of th
   for width in [u16(320), 343, 360, 375, 400, 440, 480, 568, 736, 1400] {
     for height in [u16(260), 481, width * 7 / 5, width * 7 / 5 + 1, width * 8 / 5, width * 2] {
       tab.resize(width, height)
-      (center, radius) = binoculars.circle_in(Screen { width, height })
+      (center, radius) = close_up_in(tab, Screen { width, height })
       for box in tab.bounding_boxes(css("h1, .story, .captions dl div")) {
         (x, y) = (F64(center.x), F64(center.y))
         nearest = (x.clamp(box.x, box.x + box.width), y.clamp(box.y, bottom_of(box)))

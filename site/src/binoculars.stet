@@ -12,6 +12,9 @@ import ./world { World }
 // Any bird would do.
 const followed = 0
 
+// No bird roosts above this.
+const horizon: F32 = 0
+
 const cream = rgb(1, 0.92, 0.8)
 const sheen = rgb(0, 0.26, 0.27)
 const warning_red = rgb(0.9, 0.03, 0.01)
@@ -110,8 +113,14 @@ fn draw_birds(
 }
 
 // Shows what `render` drew in a corner of the picture, and rings the followed bird in the flock.
-pub fn draw(edit pass: RenderPass, close_up: Texture, shapes: gpu.Buffer<Silhouette>, blur: F32) {
-  (center, radius) = place_in(pass.camera)
+pub fn draw(
+  edit pass: RenderPass,
+  close_up: Texture,
+  shapes: gpu.Buffer<Silhouette>,
+  captions_share: F32,
+  blur: F32,
+) {
+  (center, radius) = place_in(pass.camera, captions_share) else return
   pass.fill_with_alpha(:alpha, pixel => {
     offset = pixel.position_2d() - center
     outside = offset.length() - radius
@@ -124,12 +133,19 @@ pub fn draw(edit pass: RenderPass, close_up: Texture, shapes: gpu.Buffer<Silhoue
   })
 }
 
-// The close-up's center and radius. A tall window has sky to spare, and a wide one has reeds.
-fn place_in(view: Camera2d) -> (Vec2, F32) {
+// The close-up's center and radius, or none if there's no room. A tall window has sky to spare, and
+// a wide one has reeds. It keeps below the captions, which take `captions_share` of the height.
+fn place_in(view: Camera2d, captions_share: F32) -> (Vec2, F32)? {
+  foot_of_captions = view.top_left.y + view.size.y * captions_share
   if view.size.y > view.size.x * 1.4 {
-    return (view.top_left + view.size * vec2(0.73, 0.34), view.size.x * 0.21)
+    (usual_center, usual_radius) =
+      (view.top_left + view.size * vec2(0.73, 0.34), view.size.x * 0.21)
+    top = max(usual_center.y - usual_radius, foot_of_captions)
+    radius = min(usual_radius, (horizon - top) / 2)
+    return if radius > 0 { (vec2(usual_center.x, top + radius), radius) } else { none }
   }
 
-  radius = min(view.size.x, view.size.y) * 0.15
-  (view.top_left + view.size - radius * 1.15, radius)
+  corner = view.top_left + view.size
+  radius = min(min(view.size.x, view.size.y) * 0.15, (corner.y - foot_of_captions) / 2.15)
+  if radius > 0 { (corner - radius * 1.15, radius) } else { none }
 }

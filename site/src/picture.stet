@@ -9,7 +9,14 @@ import ./playback { Playback }
 import ./silhouette
 import ./sky { Sky }
 
-pub fn draw(canvas: HTMLCanvasElement, show: Playback, view: Camera2d, has_binoculars: Bool) {
+// The captions lie over `captions_share` of the picture's height, at the top.
+pub fn draw(
+  canvas: HTMLCanvasElement,
+  show: Playback,
+  view: Camera2d,
+  has_binoculars: Bool,
+  captions_share: F32,
+) {
   var frame = Frame(canvas)
   evening = show.evening
   lag = show.lag()
@@ -35,7 +42,9 @@ pub fn draw(canvas: HTMLCanvasElement, show: Playback, view: Camera2d, has_binoc
     silhouette.draw_specks(edit pass, shapes, evening.starlings.sparseness, blur)
     pass.fill_with_alpha(:alpha, pixel => marsh.mist(sky, pixel.position_2d()))
     falcon_drawing.draw(edit pass, evening.hunter, sky.time, lag, blur)
-    if close_up is some(texture) { binoculars.draw(edit pass, texture, shapes, blur) }
+    if close_up is some(texture) {
+      binoculars.draw(edit pass, texture, shapes, captions_share, blur)
+    }
   })
 
   frame.render_to_screen(
