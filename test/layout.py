@@ -60,13 +60,27 @@ FAULTS_OF_NOTES = """{
   }).filter(([_, isWrong]) => isWrong).map(([fault]) => fault)
 }"""
 
+# Whether a count or its label is cut off, or lies under something else.
+IS_A_COUNT_HIDDEN = """
+  [...document.querySelectorAll(".captions :is(dt, dd)")].some(part => {
+    const words = document.createRange();
+    words.selectNodeContents(part);
+    const a = words.getBoundingClientRect();
+    return a.left < 0 || a.right > innerWidth
+      || [...document.querySelectorAll(".invitation, .report, .toolbar")]
+        .map(other => other.getBoundingClientRect())
+        .some(b => a.left < b.right && b.left < a.right && a.top < b.bottom && b.top < a.bottom);
+  })
+"""
+
 LONGEST_STORY = "It’s too dark to hunt. Another evening is on its way."
 
 
 @contextlib.contextmanager
 def held_still(tab):
-    """Keeps back the page's frames, so that only the window changes."""
+    """Keeps back the page's frames, so that only the window changes, and gives it its longest line."""
     tab.evaluate("var ask = requestAnimationFrame, asked = []; requestAnimationFrame = f => asked.push(f)")
+    tab.evaluate(f"document.querySelector('.story').firstChild.data = {LONGEST_STORY!r}")
     yield
     tab.resize(640, 448)
     tab.call("Page.setFontSizes", fontSizes={"standard": 16})
@@ -102,7 +116,7 @@ def check_buttons(tab):
     assert not faults, f"a button is blank in {len(faults)} windows: {faults}"
 
 
-def windows_for_notes(_):
+def small_windows(_):
     """Most are small, since that's where the room runs out."""
     smallest = [(width, height) for width in (320, 360, 568, 640) for height in (260, 280, 321, 350)]
     return smallest + [
@@ -112,12 +126,16 @@ def windows_for_notes(_):
     ]
 
 
+def check_counts(tab):
+    faults = [window for window in each_window(tab, small_windows) if tab.evaluate(IS_A_COUNT_HIDDEN)]
+    assert not faults, f"a count can't be read in {len(faults)} windows: {faults}"
+
+
 def check_notes(tab, when):
     with held_still(tab):
-        tab.evaluate(f"document.querySelector('.story').firstChild.data = {LONGEST_STORY!r}")
         faults = [
             f"{window}: {', '.join(found)}"
-            for window in each_window(tab, windows_for_notes)
+            for window in each_window(tab, small_windows)
             if (found := tab.evaluate(FAULTS_OF_NOTES))
         ]
     assert not faults, f"{when}, the notes are wrong in {len(faults)} windows: {faults}"
@@ -129,6 +147,7 @@ with chromium.open_tab() as tab:
     tab.wait_until("the toolbar", lambda: tab.texts(".toolbar"))
     with held_still(tab):
         check_buttons(tab)
+        check_counts(tab)
 
     tab.press("f")
     check_notes(tab, "before any report")
