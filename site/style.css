@@ -24,7 +24,7 @@ canvas { cursor: crosshair; outline: none; }
 }
 .captions h1 { margin: 0; font: 400 1.4rem/1.3 var(--serif); letter-spacing: 0.01em; }
 .captions .story { margin: 0; font: italic 0.95rem/1.5 var(--serif); color: inherit; }
-.captions dl { display: flex; gap: 0.75rem; margin: 0 0 0 auto; }
+.captions dl { display: flex; gap: 0.75rem; max-width: 100%; margin: 0 0 0 auto; }
 .captions dl div { display: flex; flex-direction: column-reverse; width: 5.4rem; text-align: right; }
 .captions dt { font-size: 0.68rem; letter-spacing: 0.12em; text-transform: uppercase; color: inherit; }
 .captions dd { margin: 0; font: 1.2rem/1.5 var(--serif); font-variant-numeric: lining-nums tabular-nums; }
@@ -34,6 +34,9 @@ canvas { cursor: crosshair; outline: none; }
   border-radius: 2rem; background: rgb(22 14 28 / 72%); pointer-events: none;
   font: italic 1.05rem/1.4 var(--serif); text-align: center;
 }
+
+/* With less room than this, it could cover the counts. */
+@container room (height < 3.3rem) { .invitation { display: none; } }
 
 .report {
   align-self: end; box-sizing: border-box; width: min(22rem, 100vw - 2 * var(--edge));
