@@ -14,7 +14,9 @@ A window of any shape shows every place where a bird can roost, and at least 95%
 the falcon is left alone. The reeds that run on past its edges are only scenery. In a window that's
 at least 320 wide and half again as tall, the toolbar lies below the roost, on nearer reeds, and the
 close-up lies above it. Where the close-up is in the corner beside the toolbar, the buttons drop their
-icons, or else their words, to keep clear of it.
+icons, or else their words, to keep clear of it, but never both. In a window under about 410 wide the
+toolbar can still overlap it. The close-up moves down or shrinks to keep clear of the title, the line under
+it and the counts.
 
     stet run    # serves it at http://127.0.0.1:8080, for a browser that has WebGPU
 
@@ -35,8 +37,12 @@ cancels any skip that came before it.
 
 An address can ask for any number of birds, as in `/?birds=20000`, in plain digits, and gets the nearest
 size from 1,000 to 100,000. `/?dusk=0.6` opens later in the evening, on a scale from 0 to 1. If the device
-asks for reduced motion, the page starts slow. If the browser takes its GPU away, the evening starts
-again.
+asks for reduced motion, the page starts slow.
+
+If the browser takes its GPU away, exactly one evening begins on its return, and the counts follow that
+evening. If an evening was fading out, or you ask for a new one while the GPU is away, it's that new one.
+It has the sun up, the size that you chose last, and any skip that you asked for it. Otherwise it begins
+at the address's `dusk`, at its usual pace.
 
 ## The size of the flock
 
@@ -83,9 +89,22 @@ has your best of the evening, your best of the visit and the size that it's for,
 seen none of the reported dives. The evening goes on while it's open, and a press on it doesn't dive. In
 a window that's taller than it's wide, the report and the notes stay above the roost.
 
+In any window of at least 320 by 260, the notes show whole, or are at least 80 pixels tall and scroll.
+Where there's no room for everything, the invitation and then the latest report give way until the notes
+close, and your reports are still announced. With larger text than usual, the title and the line under it
+give way too in a very small window, and the invitation is left out where it could cover the counts.
+
 When an evening begins, for whatever reason, the report goes, the notes start afresh, and any dive that
 hasn't been reported is dropped. Only each size's best of the visit is kept, until the page is
 reloaded.
+
+## Limits
+
+- A press while the GPU is away may dive in the evening that follows.
+- A second tap is part of a double tap on a size only within half a second and 20 pixels.
+- With larger text than usual, the toolbar may not fit a narrow window.
+- The close-up may hide the falcon.
+- Back, over a fragment typed by hand, may leave an older size in the address.
 
 ## The rules
 
@@ -97,7 +116,7 @@ its GPU to run the code as written, and they all have these limits:
 - Anything that depends on where a bird is, or on how it feels, is only tested, since a proof can't
   follow a GPU's floating-point sums.
 - They say that a count, a report or a new evening is right when it comes. That it does come is only
-  tested, and after the GPU is lost it may not: see the first bug in [REVIEWS.md](REVIEWS.md).
+  tested, which includes crashing the GPU of a browser that's running in real time.
 
 **A bird begins a roll only while it's flying, and only if it sees the falcon or a neighbor that it
 watches began a harder roll one instant earlier. A rested bird that's flying and sees the falcon does
@@ -116,15 +135,24 @@ roll.** An instant is the time that a bird takes to react. These are claims of `
 two counts of them. Each count that's read from the GPU is right for the moment when it was taken.** The
 proof runs from [roost.stet](site/src/roost.stet) to `show_counts` in [app.stet](site/src/app.stet).
 
-- It's only tested that the counts are right before the first one is taken, and just after the size of
-  the flock changes. The count of birds in a roll is only tested too.
+- It's only tested that the counts are right before an evening's first one is taken, and that none from
+  an earlier evening shows. The count of birds in a roll is only tested too.
 
 **When one evening fades into the next, the new one has the size that you chose. Choosing another size
 starts that fade and cancels Skip to sunset, and choosing the same one changes nothing.** These
 are in [playback.stet](site/src/playback.stet).
 
-- It's only tested that the list and the keys make that choice, that an evening on a new GPU has it too,
-  and that the address follows it. So are the list's mark, its keys and focus, and that it starts no dive.
+- It's only tested that the list and the keys make that choice, and that the address follows it. So are
+  the list's mark, its keys and focus, and that it starts no dive.
+
+**The evening on a new GPU has the size that you chose, and leaves no fade to bring on a second. If one was
+fading out, it has the sun up and keeps your skip. After any other loss it begins at the opening dusk, and
+any skip is dropped. The fade at the end of a night also drops any skip that came before it.** These are
+in playback.stet too.
+
+- It's only tested that the page begins that evening when the GPU returns, tells it of the loss and gives
+  it the address's `dusk`. So is that a skip hurries the sun, that nothing else does, and that New evening
+  cancels one.
 
 **No reed holds more birds than its 16 places, and no two birds share a place. No bird is put where it
 didn't ask to be, or pushed off a place that it asks to keep.** These are in
@@ -155,8 +183,8 @@ are in alarm.stet and [dive.stet](site/src/dive.stet).
   have seen no dive are only tested. Random runs of dives, and two hunts of a real flock, are compared
   with a plain model in which each roll carries its dive's number.
 - A test checks that keeping these records changes nothing that the flock or the falcon does.
-- It's only tested that a new evening, or a new GPU, drops the dives that have no report yet. Dropping a
-  report that's on its way from the GPU just then is neither proved nor tested.
+- It's only tested that a new evening, or a new GPU, drops the dives that have no report yet, and any
+  report that's on its way from the GPU just then.
 
 **Field notes holds the latest twenty reports, unchanged and newest first, and counts them all. Starting
 it afresh keeps only the visit's bests.**
@@ -169,14 +197,18 @@ marked "Best yet" just when it sets that best.** These are in [notes.stet](site/
 - It's only tested that the page starts the notes afresh with each evening, and never throws them away
   with their bests. So is what it announces, and no real screen reader has been tried.
 
-What's in the picture is only tested, and so is Skip to sunset.
+What's in the picture is only tested, and so is the layout.
 
 - Every roosting place is checked in windows of many shapes. In tall ones it's also checked against the
   close-up and the toolbar, with and without a touch screen, at the browser's usual size of text. So are
   the report and the field notes. The open list is checked on two phones, and the toolbar against the
   close-up in windows from 480 to 1,400 wide.
+- That each button shows an icon or words, and that the counts and open notes can be read, is checked in
+  hundreds of windows, with text of 12 to 24 pixels. The close-up's place is checked against the captions
+  in sixty windows, and its pixels on four small phones. Only one set of fonts has been tried.
 - The cloud is checked through a whole evening with 1,500 birds, and all along its route with 1,000.
-- Any order of skips, new evenings, choices of size and fades is compared with a plain model of the rule.
+- Any order of skips, new evenings, choices of size, fades and losses of the GPU is compared with a plain
+  model of the rule.
 
 In windows of many shapes, tests check that the falcon comes to the pointer, and that the viewer can't
 fly it out of the picture for as long as three seconds. Tests also check that the page draws the sky,
@@ -195,6 +227,10 @@ Warnings pass only between a bird and its seven, which also steer it and draw it
 cloud's large shapes also owe a lot to three things that all birds share: a looping route with gusts
 (wheeling.stet), a sense of how thick the flock is (crowding.stet), and the funnel's path
 (landing.stet). The falcon never catches anything, since no bird may be lost.
+
+The scripts in test/ need Python and Chromium. They do what a test's tab can't, which is to run in real
+time, crash the GPU and change the size of text. To run one alone, `stet build` and then give it the site,
+as in `SITE=site/tmp/site test/layout.py`.
 
 A roll doesn't carry its dive's number. A warning loses one of its strength with each copy, and each
 copy takes an instant, so a roll's age and strength say when its warning set out. dive.stet goes by

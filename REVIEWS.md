@@ -1,5 +1,7 @@
 # Reviews
 
+Of the six bugs below, only the third is still open. README.md has the answers to the questions for the owner.
+
 ## 2027-01-08, at b4c26f3
 
 Three bugs. None is in the flock, the roost, the reports or the choice of size.
