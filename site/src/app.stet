@@ -76,8 +76,8 @@ task let_go_on_leaving {
 task play {
   run while @has_gpu == true and @screen is some(canvas)
 
-  var bird_count = @choices.bird_count
   var show = Playback.on_new_gpu(edit @choices, starting_dusk(), @has_lost_a_gpu)
+  var bird_count = @choices.bird_count
   show_new_evening(bird_count, show.evening.dusk)
   var last_frame = await Window.next_frame(), next_count = 0.0
   loop {
