@@ -14,8 +14,8 @@ A window of any shape shows every place where a bird can roost, and at least 95%
 the falcon is left alone. The reeds that run on past its edges are only scenery. In a window that's
 at least 320 wide and half again as tall, the toolbar lies below the roost, on nearer reeds, and the
 close-up lies above it. Where the close-up is in the corner beside the toolbar, the buttons drop their
-icons, or else their words, to keep clear of it, but never both. In a window under about 410 wide the
-toolbar can still overlap it. The close-up moves down or shrinks to keep clear of the title, the line under
+icons, or else their words, to keep clear of it, but never both.
+The close-up moves down or shrinks to keep clear of the title, the line under
 it and the counts.
 
     stet run    # serves it at http://127.0.0.1:8080, for a browser that has WebGPU
@@ -42,7 +42,8 @@ asks for reduced motion, the page starts slow.
 If the browser takes its GPU away, exactly one evening begins on its return, and the counts follow that
 evening. If an evening was fading out, or you ask for a new one while the GPU is away, it's that new one.
 It has the sun up, the size that you chose last, and any skip that you asked for it. Otherwise it begins
-at the address's `dusk`, at its usual pace.
+at the address's `dusk`, at its usual pace. While a lost GPU is away, Skip to sunset counts only for a new
+evening that's on its way. Before the page's first GPU, it hurries the opening evening.
 
 ## The size of the flock
 
@@ -103,6 +104,9 @@ reloaded.
 - A press while the GPU is away may dive in the evening that follows.
 - A second tap is part of a double tap on a size only within half a second and 20 pixels.
 - With larger text than usual, the toolbar may not fit a narrow window.
+- In a window under about 410 wide, the toolbar can overlap a close-up that's in the corner.
+- With the notes closed, the report can run under the invitation or the toolbar in a very small window,
+  such as 320 by 260, or with larger text.
 - The close-up may hide the falcon.
 - Back, over a fragment typed by hand, may leave an older size in the address.
 
