@@ -1155,3 +1155,111 @@ test "a dive that's still open when the size changes is dropped, and is no size'
   always(() => report_title(tab) == "" and tab.is_visible(aim), () => wait(3500ms))
   expect counts_shown(tab)[..2] == [2000, 0]
 }
+
+test "an address that asks for too many birds, or not in plain digits, gets a full flock" {
+  set_time_limit(15m)
+  tab = open_undrawn("/?birds={each("250000", "many", "2e3")}")
+  expect counts_shown(tab) == [100_000, 0, 0]
+}
+
+test "a dusk that's too late opens at night, and one that's too early or no number with the sun up" {
+  set_time_limit(15m)
+  asked = each("7", "-1", "soon")
+  tab = open_undrawn("/?birds=1000&dusk={asked}")
+  expect story(tab)
+    == if asked == "7" {
+      "It’s too dark to hunt. Another evening is on its way."
+    } else {
+      opening_story
+    }
+
+  expect tab.is_disabled("Skip to sunset") == (asked == "7")
+}
+
+fn expect_slow_with_notes_and_no_binoculars(tab: BrowserTab) {
+  expect tab.attribute("Slow motion", "aria-pressed") == "true"
+  expect tab.attribute("Binoculars", "aria-pressed") == "false" and are_notes_open(tab)
+}
+
+test "slow motion, the binoculars and the notes stay as I set them, whatever begins an evening" {
+  set_time_limit(15m)
+  tab = open_undrawn("/?birds=1000")
+  for key in ["s", "b", "f"] { tab.press(key) }
+  expect_slow_with_notes_and_no_binoculars(tab)
+
+  tab.click("New evening")
+  wait(2s)
+  expect_slow_with_notes_and_no_binoculars(tab)
+
+  tab.press("1")
+  wait(2s)
+  expect counts_shown(tab)[0] == 2000
+  expect_slow_with_notes_and_no_binoculars(tab)
+
+  lose_gpu_until_it_returns(tab)
+  expect_slow_with_notes_and_no_binoculars(tab)
+}
+
+test "slow motion slows a dive and its report, but not a fade" {
+  set_time_limit(15m)
+  tab = open_undrawn("/?birds=1000")
+  tab.press("s")
+  tab.click(css("canvas"))
+  wait(12s)
+  expect report_title(tab) == ""
+  wait(1500ms)
+  expect report_title(tab).starts_with("Dive 1 yours")
+
+  tab.press("1")
+  wait(1s)
+  expect counts_shown(tab)[0] == 2000
+}
+
+test "twelve seconds after the pointer stops, the invitation is back and the falcon hunts again" {
+  set_time_limit(15m)
+  tab = open_undrawn("/?birds=1000")
+  tab.point_at(css("canvas"), 0.0, 0.0)
+  wait(11500ms)
+  expect not tab.is_visible(invitation)
+  wait(1500ms)
+  expect tab.is_visible(invitation)
+  wait(7s)
+  expect report_title(tab) == "Dive 1 the falcon’s own"
+}
+
+test "the open list keeps the tools' keys to itself, and one Escape closes it and the notes" {
+  set_time_limit(15m)
+  tab = open_undrawn("/?birds=1000")
+  tab.click(role(:button, "Field notes"))
+  tab.click("Flock size")
+  for key in ["b", "s", "t", "f"] { tab.press(key) }
+  wait(7s)
+  tab.press("n")
+  wait(1500ms)
+  expect is_list_open(tab) and are_notes_open(tab)
+  expect tab.attribute("Binoculars", "aria-pressed") == "true"
+  expect tab.attribute("Slow motion", "aria-pressed") == "false"
+  expect tab.is_enabled("Skip to sunset") and report_title(tab) == "Dive 1 the falcon’s own"
+
+  tab.press("escape")
+  expect not is_list_open(tab) and not are_notes_open(tab)
+}
+
+test "the buttons show icons alone on a phone, words alone in a wider window, and then both" {
+  set_time_limit(15m)
+  tab = open_undrawn("/?birds=1000")
+  labels = Tool.all.map(tool => "{tool.label}") + ["Flock size"]
+  for (width, height, has_icons, has_words) in [
+    (390, 780, true, false),
+    (740, 360, true, false),
+    (960, 600, false, true),
+    (1400, 800, true, true),
+  ] {
+    tab.resize(width, height)
+    words = tab.texts(css(".toolbar button"))
+    for k, label in labels {
+      expect words[k] == if has_words { label } else { "" }
+      expect tab.is_visible(css("button[aria-label='{label}'] svg")) == has_icons
+    }
+  }
+}
