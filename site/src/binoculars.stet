@@ -15,6 +15,13 @@ const followed = 0
 // No bird roosts above this.
 const horizon: F32 = 0
 
+// The close-up is in the corner unless the window is more than this many widths tall. There its
+// radius is `corner_share` of the shorter side, and its center is `corner_inset` radii from each
+// edge. The toolbar keeps clear of it by the same three figures, in style.css.
+const tall_shape = 1.4
+const corner_share = 0.15
+const corner_inset = 1.15
+
 const cream = rgb(1, 0.92, 0.8)
 const sheen = rgb(0, 0.26, 0.27)
 const warning_red = rgb(0.9, 0.03, 0.01)
@@ -137,7 +144,7 @@ pub fn draw(
 // a wide one has reeds. It keeps below the captions, which take `captions_share` of the height.
 fn place_in(view: Camera2d, captions_share: F32) -> (Vec2, F32)? {
   foot_of_captions = view.top_left.y + view.size.y * captions_share
-  if view.size.y > view.size.x * 1.4 {
+  if view.size.y > view.size.x * tall_shape {
     (usual_center, usual_radius) =
       (view.top_left + view.size * vec2(0.73, 0.34), view.size.x * 0.21)
     top = max(usual_center.y - usual_radius, foot_of_captions)
@@ -146,6 +153,7 @@ fn place_in(view: Camera2d, captions_share: F32) -> (Vec2, F32)? {
   }
 
   corner = view.top_left + view.size
-  radius = min(min(view.size.x, view.size.y) * 0.15, (corner.y - foot_of_captions) / 2.15)
-  if radius > 0 { (corner - radius * 1.15, radius) } else { none }
+  largest_that_fits = (corner.y - foot_of_captions) / (1 + corner_inset)
+  radius = min(min(view.size.x, view.size.y) * corner_share, largest_that_fits)
+  if radius > 0 { (corner - radius * corner_inset, radius) } else { none }
 }
