@@ -3,8 +3,7 @@ import browser
 import gpu
 import graphics
 import page
-import router
-import shading { saturate, vec2 }
+import shading { vec2 }
 import widgets/shortcuts
 import widgets/tooltips
 import ./address
@@ -13,7 +12,7 @@ import ./captions { Captions, Invitation }
 import ./census { Census, Tally }
 import ./controls { Controls }
 import ./dive_log { Pending, Report }
-import ./flock { BirdCount, full_size }
+import ./flock { BirdCount }
 import ./notes { Notes }
 import ./picture
 import ./playback { Choices, Playback }
@@ -27,13 +26,13 @@ var screen: HTMLCanvasElement? = none
 var has_gpu: Bool? = none
 var has_lost_a_gpu = false
 var input = Controls()
-var counts = Census { flying: flock_size() }
-var field_notes = Notes(flock_size())
+var counts = Census { flying: address.opening_bird_count() }
+var field_notes = Notes(address.opening_bird_count())
 var shows_notes = false
-var dusk = starting_dusk()
+var dusk = address.opening_dusk()
 
 var choices = Choices {
-  bird_count: flock_size(),
+  bird_count: address.opening_bird_count(),
   is_slow: Window.matches_media("(prefers-reduced-motion: reduce)"),
 }
 
@@ -41,16 +40,8 @@ var choices = Choices {
 tested claim @counts.flying + @counts.roosting == @field_notes.bird_count
 
 // `dusk` arrives with the counts, which can be well behind the sun.
-var is_before_sunset = starting_dusk() < world.sunset
+var is_before_sunset = address.opening_dusk() < world.sunset
 live can_hurry = @is_before_sunset or @choices.is_fading_out
-
-// The size that the page opens with, which an address such as /?birds=20000 can ask for.
-fn flock_size() -> BirdCount {
-  flock.size_nearest_to(router.query("birds")?.to_int() else full_size)
-}
-
-// An address such as /?dusk=0.6 opens the page later in the evening.
-fn starting_dusk() -> F32 { saturate(F32(router.query("dusk")?.to_float() else 0.0)) }
 
 // A browser may take its GPU away, as after a long sleep, and then have none for a while.
 task find_gpu {
@@ -76,7 +67,7 @@ task let_go_on_leaving {
 task play {
   run while @has_gpu == true and @screen is some(canvas)
 
-  var show = Playback.on_new_gpu(edit @choices, starting_dusk(), @has_lost_a_gpu)
+  var show = Playback.on_new_gpu(edit @choices, address.opening_dusk(), @has_lost_a_gpu)
   var bird_count = @choices.bird_count
   show_new_evening(bird_count, show.evening.dusk)
   var last_frame = await Window.next_frame(), next_count = 0.0
@@ -174,10 +165,7 @@ fn use_tool(tool: Tool) {
 fn choose_size(size: FlockSize) {
   if size.birds == @choices.bird_count { return }
   @choices.choose_size(size.birds)
-
-  // The router takes only an Href, which can't hold every address that a page can open with.
-  chosen_address = address.with_birds(window.location.href, size.birds)
-  window.history.replace_state(window.history.state, "", chosen_address)
+  address.write_bird_count(size.birds)
 }
 
 view Page() {
