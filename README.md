@@ -137,7 +137,7 @@ roll.** An instant is the time that a bird takes to react. These are claims of `
 
 **Flying and roosting birds always total the number that their evening started with, and so do the page's
 two counts of them. Each count that's read from the GPU is right for the moment when it was taken.** The
-proof runs from [roost.stet](site/src/roost.stet) to `show_counts` in [app.stet](site/src/app.stet).
+proof runs from [roost.stet](site/src/roost.stet) to `show_counts` in [readout.stet](site/src/readout.stet).
 
 - It's only tested that the counts are right before an evening's first one is taken, and that none from
   an earlier evening shows. The count of birds in a roll is only tested too.
@@ -174,7 +174,7 @@ didn't ask to be, or pushed off a place that it asks to keep.** These are in
 
 **In every report that reaches the page, Saw it, Warned and Unmoved total the starting number, and a dive
 that nobody saw warns nobody. No bird is in two of those figures.** The proof runs from
-[alarm.stet](site/src/alarm.stet) to `show_report` in app.stet.
+[alarm.stet](site/src/alarm.stet) to `show_report` in readout.stet.
 
 **A copied roll is traced to the same moment as the roll that it copies, when a bird first saw the
 falcon. A dive counts a roll just if that moment lies between the dive's recorded start and end.** These

@@ -9,13 +9,13 @@ import widgets/tooltips
 import ./address
 import ./camera
 import ./captions { Captions, Invitation }
-import ./census { Census, Tally }
+import ./census { Tally }
 import ./controls { Controls }
-import ./dive_log { Pending, Report }
+import ./dive_log { Pending }
 import ./flock { BirdCount }
-import ./notes { Notes }
 import ./picture
 import ./playback { Choices, Playback }
+import ./readout { Readout }
 import ./reports { FieldNotes, LatestReport }
 import ./toolbar { FlockSize, Tool, Toolbar }
 import ./world { step_seconds }
@@ -26,10 +26,8 @@ var screen: HTMLCanvasElement? = none
 var has_gpu: Bool? = none
 var has_lost_a_gpu = false
 var input = Controls()
-var counts = Census { flying: address.opening_bird_count() }
-var field_notes = Notes(address.opening_bird_count())
+var readout = Readout(address.opening_bird_count(), address.opening_dusk())
 var shows_notes = false
-var dusk = address.opening_dusk()
 
 var choices = Choices {
   bird_count: address.opening_bird_count(),
@@ -37,11 +35,9 @@ var choices = Choices {
 }
 
 // The counts and the notes are always of the same flock.
-tested claim @counts.flying + @counts.roosting == @field_notes.bird_count
+tested claim @readout.counts.flying + @readout.counts.roosting == @readout.field_notes.bird_count
 
-// `dusk` arrives with the counts, which can be well behind the sun.
-var is_before_sunset = address.opening_dusk() < world.sunset
-live can_hurry = @is_before_sunset or @choices.is_fading_out
+live can_hurry = @readout.is_before_sunset or @choices.is_fading_out
 
 // A browser may take its GPU away, as after a long sleep, and then have none for a while.
 task find_gpu {
@@ -81,19 +77,19 @@ task play {
     graphics.resize_to_display(canvas, most_pixels: 3_000_000)
 
     view = camera.wide_view(F32(max(canvas.width, 1)) / F32(max(canvas.height, 1)))
-    if show.fade(seconds, edit @choices, @counts.flying) {
+    if show.fade(seconds, edit @choices, @readout.counts.flying) {
       bird_count = @choices.bird_count
       show_new_evening(bird_count, show.evening.dusk)
     }
 
     show.advance(seconds, @choices, edit @input, view)
-    for pending in show.take_reports() { note_dive(pending, bird_count) }
-    @is_before_sunset = show.evening.dusk < world.sunset
+    for pending in show.take_reports() { read_report(pending, bird_count) }
+    @readout.follow_sun(show.evening.dusk)
     picture.draw(canvas, show, view, @choices.has_binoculars, captions_share(canvas))
 
     if now >= next_count {
       next_count = now + milliseconds_between_counts
-      report(Tally(show.evening.starlings), show.evening.dusk, bird_count)
+      read_counts(Tally(show.evening.starlings), show.evening.dusk, bird_count)
     }
   }
 }
@@ -105,47 +101,31 @@ fn captions_share(canvas: HTMLCanvasElement) -> F32 {
 }
 
 // Frames go on being drawn while this waits for the GPU.
-action report(tally: Tally, dusk_then: F32, bird_count: BirdCount) {
+action read_counts(tally: Tally, dusk_then: F32, bird_count: BirdCount) {
   skip if running
 
   proved require tally.total() == bird_count
 
-  show_counts(await tally.read(), bird_count)
-  @dusk = dusk_then
+  counts = await tally.read()
+  @readout.show_counts(counts, dusk_then, bird_count)
 }
 
-fn show_counts(census: Census, bird_count: BirdCount) {
-  proved require census.flying + census.roosting == bird_count
-
-  @counts = census
-}
-
-action note_dive(pending: Pending, bird_count: BirdCount) {
+action read_report(pending: Pending, bird_count: BirdCount) {
   queue if running
 
   proved require pending.figures.get().make_sense(bird_count)
 
-  dive_report = await pending.read()
+  report = await pending.read()
   unaware = await pending.unaware.read()
-  show_report(dive_report, unaware, bird_count)
-}
-
-fn show_report(dive_report: Report, unaware: u32, bird_count: BirdCount) {
-  proved require dive_report.figures.make_sense(bird_count)
-
-  @field_notes.add(dive_report, unaware)
+  @readout.show_report(report, unaware, bird_count)
 }
 
 // Whatever is still on its way from the GPU belongs to the evening before. If that GPU was lost it
 // will never come, and waiting for it would hold up all that follows.
-fn show_new_evening(bird_count: BirdCount, dusk_now: F32) {
-  report.stop()
-  note_dive.stop()
-
-  @counts = Census { flying: bird_count }
-  @dusk = dusk_now
-  @is_before_sunset = dusk_now < world.sunset
-  @field_notes.begin_evening(bird_count)
+fn show_new_evening(bird_count: BirdCount, dusk: F32) {
+  read_counts.stop()
+  read_report.stop()
+  @readout.begin_evening(bird_count, dusk)
 }
 
 fn follow(event: PointerEvent) {
@@ -208,10 +188,10 @@ view Page() {
     ></canvas>
     if @has_gpu == true {
       <div class="overlay">
-        <Captions counts={@counts} dusk={@dusk}/>
+        <Captions counts={@readout.counts} dusk={@readout.dusk}/>
         <div class="below-captions">
-          <Invitation dusk={@dusk} is_playing={@input.is_in_use()}/>
-          <LatestReport notes={@field_notes}/>
+          <Invitation dusk={@readout.dusk} is_playing={@input.is_in_use()}/>
+          <LatestReport notes={@readout.field_notes}/>
           <div class="toolbar-room">
             <Toolbar
               has_binoculars={@choices.has_binoculars}
@@ -223,7 +203,7 @@ view Page() {
               on.choose={choose_size(value)}
             />
           </div>
-          if @shows_notes { <FieldNotes notes={@field_notes}/> }
+          if @shows_notes { <FieldNotes notes={@readout.field_notes}/> }
         </div>
       </div>
       <tooltips.Tooltips/>
