@@ -3,7 +3,7 @@ import browser
 import gpu
 import graphics
 import page
-import shading { vec2 }
+import shading { Camera2d, vec2 }
 import widgets/shortcuts
 import widgets/tooltips
 import ./address
@@ -13,14 +13,13 @@ import ./census { Tally }
 import ./controls { Controls }
 import ./dive_log { Pending }
 import ./flock { BirdCount }
+import ./frame_clock { FrameClock }
 import ./picture
 import ./playback { Choices, Playback }
 import ./readout { Readout }
 import ./reports { FieldNotes, LatestReport }
 import ./toolbar { FlockSize, Tool, Toolbar }
-import ./world { step_seconds }
-
-const milliseconds_between_counts = 200.0
+import ./world { World }
 
 var screen: HTMLCanvasElement? = none
 var has_gpu: Bool? = none
@@ -63,35 +62,42 @@ task let_go_on_leaving {
 task play {
   run while @has_gpu == true and @screen is some(canvas)
 
-  var show = Playback.on_new_gpu(edit @choices, address.opening_dusk(), @has_lost_a_gpu)
-  var bird_count = @choices.bird_count
-  show_new_evening(bird_count, show.evening.dusk)
-  var last_frame = await Window.next_frame(), next_count = 0.0
+  var playback = Playback.on_new_gpu(edit @choices, address.opening_dusk(), @has_lost_a_gpu)
+  show_new_evening(playback.evening)
+  var clock = FrameClock(await Window.next_frame())
   loop {
     // This holds from frame to frame, and from one evening to the next.
-    invariant show.evening.starlings.accounts_for(bird_count) and show.evening.has_sound_log()
+    invariant playback.evening.is_sound()
 
-    // A hidden tab gets no frames, so the gap is limited.
-    now = await Window.next_frame()
-    seconds = min((now - replace(edit last_frame, now)) / 1000.0, 2.0 * step_seconds)
-    graphics.resize_to_display(canvas, most_pixels: 3_000_000)
-
-    view = camera.wide_view(F32(max(canvas.width, 1)) / F32(max(canvas.height, 1)))
-    if show.fade(seconds, edit @choices, @readout.counts.flying) {
-      bird_count = @choices.bird_count
-      show_new_evening(bird_count, show.evening.dusk)
-    }
-
-    show.advance(seconds, @choices, edit @input, view)
-    for pending in show.take_reports() { read_report(pending, bird_count) }
-    @readout.follow_sun(show.evening.dusk)
-    picture.draw(canvas, show, view, @choices.has_binoculars, captions_share(canvas))
-
-    if now >= next_count {
-      next_count = now + milliseconds_between_counts
-      read_counts(Tally(show.evening.starlings), show.evening.dusk, bird_count)
+    seconds = clock.tick(await Window.next_frame())
+    view = fit_to_window(canvas)
+    move_on(edit playback, seconds, view)
+    picture.draw(canvas, playback, view, @choices.has_binoculars, captions_share(canvas))
+    if clock.take_turn_to_count() {
+      evening = playback.evening
+      read_counts(Tally(evening.starlings), evening.dusk, evening.bird_count)
     }
   }
+}
+
+// Gives the canvas the window's shape, and returns the part of the world that it then shows.
+fn fit_to_window(canvas: HTMLCanvasElement) -> Camera2d {
+  graphics.resize_to_display(canvas, most_pixels: 3_000_000)
+  camera.wide_view(F32(max(canvas.width, 1)) / F32(max(canvas.height, 1)))
+}
+
+// Plays one frame's time, and has the readout follow what happened in it.
+fn move_on(edit playback: Playback, seconds: F64, view: Camera2d) {
+  proved require playback.evening.is_sound()
+  claim playback.evening.is_sound()
+
+  if playback.fade(seconds, edit @choices, @readout.counts.flying) {
+    show_new_evening(playback.evening)
+  }
+
+  playback.advance(seconds, @choices, edit @input, view)
+  for pending in playback.take_reports() { read_report(pending, playback.evening.bird_count) }
+  @readout.follow_sun(playback.evening.dusk)
 }
 
 // How much of the picture's height the captions take, which depends on how their words wrap.
@@ -122,10 +128,10 @@ action read_report(pending: Pending, bird_count: BirdCount) {
 
 // Whatever is still on its way from the GPU belongs to the evening before. If that GPU was lost it
 // will never come, and waiting for it would hold up all that follows.
-fn show_new_evening(bird_count: BirdCount, dusk: F32) {
+fn show_new_evening(evening: World) {
   read_counts.stop()
   read_report.stop()
-  @readout.begin_evening(bird_count, dusk)
+  @readout.begin_evening(evening.bird_count, evening.dusk)
 }
 
 fn follow(event: PointerEvent) {

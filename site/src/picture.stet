@@ -12,14 +12,14 @@ import ./sky { Sky }
 // The captions lie over `captions_share` of the picture's height, at the top.
 pub fn draw(
   canvas: HTMLCanvasElement,
-  show: Playback,
+  playback: Playback,
   view: Camera2d,
   has_binoculars: Bool,
   captions_share: F32,
 ) {
   var frame = Frame(canvas)
-  evening = show.evening
-  lag = show.lag()
+  evening = playback.evening
+  lag = playback.lag()
   blur = view.size.y / F32(frame.height)
   sky = Sky(F32(evening.time) - lag, evening.dusk)
   shapes = silhouette.of_flock(evening.starlings, sky.time, lag)
@@ -49,7 +49,7 @@ pub fn draw(
 
   frame.render_to_screen(
     black,
-    (edit pass) => pass.fill(pixel => develop(scene, pixel) * F32(show.light).powi(2)),
+    (edit pass) => pass.fill(pixel => develop(scene, pixel) * F32(playback.light).powi(2)),
   )
 }
 

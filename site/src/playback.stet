@@ -47,7 +47,7 @@ pub fn Playback.on_new_gpu(
   opening_dusk: F32,
   is_after_loss: Bool,
 ) -> Playback {
-  claim result.evening.starlings.accounts_for(choices.bird_count) and result.evening.has_sound_log()
+  claim result.evening.bird_count == choices.bird_count and result.evening.is_sound()
   claim identical(result.evening.dusk, if old choices.is_fading_out { 0 } else { opening_dusk })
   claim choices.bird_count == old choices.bird_count
 
@@ -69,6 +69,7 @@ pub fn Playback.take_reports(edit self) -> List<Pending> { @evening.take_reports
 // Returns true if a new evening has begun.
 pub fn Playback.fade(edit self, seconds: F64, edit choices: Choices, flying: Int) -> Bool {
   proved require @evening.starlings.roosting.is_in_agreement()
+  claim @evening.bird_count == if result { choices.bird_count } else { old @evening.bird_count }
   claim if result { @evening.starlings.accounts_for(choices.bird_count) }
   claim if not result {
     @evening.starlings.accounts_for(old @evening.starlings.birds.size)
@@ -100,6 +101,7 @@ pub fn Playback.advance(
   view: Camera2d,
 ) {
   proved require @evening.starlings.roosting.is_in_agreement()
+  claim @evening.bird_count == old @evening.bird_count
   claim @evening.starlings.accounts_for(old @evening.starlings.birds.size)
   claim if old @evening.has_sound_log() { @evening.has_sound_log() }
 

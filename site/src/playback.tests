@@ -15,31 +15,31 @@ fn Playback.play(edit self, seconds: Int, edit choices: Choices, flying: Int) {
 
 test "the night waits for the last bird, and then another evening begins" {
   set_time_limit(3m)
-  var show = Playback(World(1000, dusk: 1)), choices = usual_choices
-  show.play(12, edit choices, flying: 1)
-  expect show.light == 1.0 and show.evening.dusk == 1
+  var playback = Playback(World(1000, dusk: 1)), choices = usual_choices
+  playback.play(12, edit choices, flying: 1)
+  expect playback.light == 1.0 and playback.evening.dusk == 1
 
-  show.play(2, edit choices, flying: 0)
-  expect show.light == 1.0 and show.evening.dusk < 0.01
+  playback.play(2, edit choices, flying: 0)
+  expect playback.light == 1.0 and playback.evening.dusk < 0.01
 }
 
 test "the sun is only hurried as far as sunset, and not in the next evening" {
   set_time_limit(3m)
-  var show = Playback(World(1000, dusk: 0.5))
+  var playback = Playback(World(1000, dusk: 0.5))
   var choices = Choices { ..usual_choices, skips_to_sunset: true }
-  show.play(1, edit choices, flying: 1000)
-  expect 0.55 < show.evening.dusk < 0.56
+  playback.play(1, edit choices, flying: 1000)
+  expect 0.55 < playback.evening.dusk < 0.56
 
   choices.ask_for_new_evening()
-  show.play(2, edit choices, flying: 1000)
-  expect show.light == 1.0 and show.evening.dusk < 0.01
+  playback.play(2, edit choices, flying: 1000)
+  expect playback.light == 1.0 and playback.evening.dusk < 0.01
 }
 
 test "a skip before the page has found its first GPU hurries the opening evening" {
   var choices = Choices { ..usual_choices, skips_to_sunset: true }
-  var show = Playback.on_new_gpu(edit choices, 0.5, false)
-  show.play(1, edit choices, flying: 1000)
-  expect show.evening.dusk > 0.55
+  var playback = Playback.on_new_gpu(edit choices, 0.5, false)
+  playback.play(1, edit choices, flying: 1000)
+  expect playback.evening.dusk > 0.55
 }
 
 type Start = sun_up | after_sunset | end_of_night
@@ -64,7 +64,7 @@ test "in any order of asking, evenings have the size chosen last, and are hurrie
   events: List<Event>,
 ) {
   set_time_limit(5m)
-  var show = start.playback(), choices = usual_choices, input = Controls()
+  var playback = start.playback(), choices = usual_choices, input = Controls()
   var hopes = Hopes {}, chosen: BirdCount = 1000, in_sky = 1000
   var is_night = start is :end_of_night
   for event in events + List.filled(7, Event.frame) {
@@ -84,27 +84,27 @@ test "in any order of asking, evenings have the size chosen last, and are hurrie
         chosen = size
       }
       :new_gpu => {
-        show = Playback.on_new_gpu(edit choices, 0.25, true)
-        expect show.evening.dusk == if hopes.is_fading { 0 } else { 0.25 }
+        playback = Playback.on_new_gpu(edit choices, 0.25, true)
+        expect playback.evening.dusk == if hopes.is_fading { 0 } else { 0.25 }
         (hopes, in_sky) = (Hopes { hurries_this: hopes.hurries_next }, chosen)
         is_night = false
       }
       :frame => {
-        light = show.light
-        has_begun = show.fade(0.3, edit choices, 0)
-        expect has_begun == (show.light == 0.0)
-        if show.light < light {
+        light = playback.light
+        has_begun = playback.fade(0.3, edit choices, 0)
+        expect has_begun == (playback.light == 0.0)
+        if playback.light < light {
           expect hopes.is_fading or is_night  // Only the end of a night fades unasked.
           hopes.is_fading = true
         }
 
-        if show.light == 0.0 { hopes = Hopes { hurries_this: hopes.hurries_next } }
+        if playback.light == 0.0 { hopes = Hopes { hurries_this: hopes.hurries_next } }
         if has_begun { (in_sky, is_night) = (chosen, false) }
-        expect show.evening.starlings.birds.size == in_sky
+        expect playback.evening.starlings.birds.size == in_sky
 
-        dusk = show.evening.dusk
-        show.advance(step_seconds, choices, edit input, camera.wide_view(1.6))
-        expect (show.evening.dusk - dusk > 0.002) == (hopes.hurries_this and dusk < 0.55)
+        dusk = playback.evening.dusk
+        playback.advance(step_seconds, choices, edit input, camera.wide_view(1.6))
+        expect (playback.evening.dusk - dusk > 0.002) == (hopes.hurries_this and dusk < 0.55)
       }
     }
   }
@@ -118,36 +118,36 @@ fn Playback.fly(edit self, steps: Int, edit input: Controls, view: Camera2d) {
 
 test "in a square window, the left arrow doesn't fly the falcon out of the picture" {
   set_time_limit(3m)
-  var show = Playback(World(1000)), input = Controls()
+  var playback = Playback(World(1000)), input = Controls()
   input.key_down("ArrowLeft")
-  show.fly(150, edit input, camera.wide_view(1))
-  expect -80 < show.evening.hunter.at.x < -58  // The picture ends at -74.
+  playback.fly(150, edit input, camera.wide_view(1))
+  expect -80 < playback.evening.hunter.at.x < -58  // The picture ends at -74.
 }
 
 test "in a wide window, the falcon follows the pointer to the end of the reeds" {
   set_time_limit(3m)
-  var show = Playback(World(1000)), input = Controls()
+  var playback = Playback(World(1000)), input = Controls()
   input.point(vec2(0.06, 0.9))
-  show.fly(300, edit input, camera.wide_view(2.4))
-  expect (show.evening.hunter.at - vec2(-118.3, 20.8)).length() < 13
+  playback.fly(300, edit input, camera.wide_view(2.4))
+  expect (playback.evening.hunter.at - vec2(-118.3, 20.8)).length() < 13
 }
 
 test "on a phone, a dive at the leftmost or the lowest roosting bird puts up the birds there" {
   set_time_limit(3m)
-  var show = Playback(World(1500, dusk: 0.7)), input = Controls()
-  show.fly(450, edit input, phone.view())
-  sitting = show.evening.starlings.birds.items().filter(one => one.intent is :roosting)
+  var playback = Playback(World(1500, dusk: 0.7)), input = Controls()
+  playback.fly(450, edit input, phone.view())
+  sitting = playback.evening.starlings.birds.items().filter(one => one.intent is :roosting)
   expect sitting.size == 1500
 
   outward = each(vec2(-1, 0), vec2(0, 1))
   target = sitting.max_by(one => one.at.dot(outward)) else panic("they've all landed")
   input.point(phone.pixel_of(target.at) / vec2(390, 780))
   input.press(:pointer(1))
-  while show.evening.starlings.birds.items()[target.number].intent is :roosting {
-    expect show.evening.dusk < 0.85
-    show.fly(1, edit input, phone.view())
+  while playback.evening.starlings.birds.items()[target.number].intent is :roosting {
+    expect playback.evening.dusk < 0.85
+    playback.fly(1, edit input, phone.view())
   }
 
-  show.fly(12, edit input, phone.view())
-  expect (show.evening.hunter.at - target.at).length() < 6
+  playback.fly(12, edit input, phone.view())
+  expect (playback.evening.hunter.at - target.at).length() < 6
 }

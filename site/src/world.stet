@@ -21,8 +21,10 @@ pub const sunset: F32 = 0.55
 // The evening opens this far into the flock's route, where it makes one broad cloud.
 const opening_seconds = 46.0
 
-// `dusk` runs from 0 when the evening begins to 1 at nightfall.
+// `bird_count` is the number of birds that the evening began with. `dusk` runs from 0 when it
+// begins to 1 at nightfall.
 pub type World {
+  pub readonly bird_count: BirdCount,
   pub readonly time: F64,
   pub readonly dusk: F32 = 0,
   pub readonly stems: gpu.Buffer<Reed>,
@@ -35,10 +37,16 @@ pub type World {
 
 pub spec fn World.has_sound_log(self) -> Bool { @dives.agrees_with(@starlings.warnings) }
 
+// No bird has been lost since the evening began, and every report that's due makes sense.
+pub spec fn World.is_sound(self) -> Bool {
+  @starlings.accounts_for(@bird_count) and @has_sound_log()
+}
+
 pub fn World.new(bird_count: BirdCount, dusk: F32 = 0, time: F64 = opening_seconds) -> World {
-  claim result.starlings.accounts_for(bird_count) and result.has_sound_log()
+  claim result.bird_count == bird_count and result.is_sound()
 
   World {
+    bird_count,
     time,
     dusk,
     stems: gpu.Buffer.of(reeds.bed() + reeds.scenery()),
@@ -50,7 +58,7 @@ pub fn World.new(bird_count: BirdCount, dusk: F32 = 0, time: F64 = opening_secon
 // The next evening takes up the flock's route where this one left it, so that no two are alike. The
 // time wraps before it grows too large for a shader.
 pub fn World.next_evening(self, bird_count: BirdCount) -> World {
-  claim result.starlings.accounts_for(bird_count) and result.has_sound_log()
+  claim result.bird_count == bird_count and result.is_sound()
 
   World(bird_count, time: if @time < 3000.0 { @time } else { opening_seconds })
 }
@@ -64,6 +72,7 @@ pub fn World.is_over(self, flying: Int) -> Bool {
 
 // With no `aim`, the falcon hunts by itself.
 pub fn World.step(edit self, aim: Aim?) {
+  claim @bird_count == old @bird_count
   claim @starlings.accounts_for(old @starlings.birds.size)
   claim if old @has_sound_log() { @has_sound_log() }
 
