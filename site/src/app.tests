@@ -3,7 +3,7 @@ import test_tabs {
 }
 import shading { Vec2 }
 import ./binoculars
-import ./helpers { Screen, highest_perch, lowest_perch, phone }
+import ./test_helpers/windows { Screen, highest_perch, lowest_perch, phone }
 
 with test_tabs
 

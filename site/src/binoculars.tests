@@ -1,4 +1,4 @@
-import ./helpers { Screen, highest_perch }
+import ./test_helpers/windows { Screen, highest_perch }
 
 const top_of_roost = highest_perch().y
 

@@ -1,4 +1,4 @@
-import ./helpers { Screen }
+import ./test_helpers/windows { Screen }
 import ./reeds
 
 // The reeds sway, so their places depend on the time.

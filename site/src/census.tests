@@ -1,4 +1,4 @@
-import ./helpers { busy_flock, is_mid_roll }
+import ./test_helpers/sample_flocks { busy_flock, is_mid_roll }
 import ./world { World }
 
 test "the story follows the evening" {

@@ -1,4 +1,4 @@
-import ./helpers { Row }
+import ./test_helpers/sample_flocks { Row }
 
 fn Dive.follow(edit self, edit row: Row, seen_by: List<Int> = [], steps: Int = 1) {
   for _ in 0..steps {

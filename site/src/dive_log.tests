@@ -1,4 +1,5 @@
-import ./helpers { PlainLog, Row }
+import ./test_helpers/plain_log { PlainLog }
+import ./test_helpers/sample_flocks { Row }
 
 // A row of birds, whose dives a test directs.
 type Hunt { row: Row, log: DiveLog }

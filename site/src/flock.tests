@@ -1,6 +1,6 @@
 import shading { vec2 }
 import ./alarm { Roll }
-import ./helpers { usual_screens }
+import ./test_helpers/windows { usual_screens }
 
 // These are for a Scene's flock, which is just large enough for a step to have several instants.
 const instants_in_step = 2

@@ -1,6 +1,6 @@
 import shading { vec2 }
 import ./camera
-import ./helpers { phone }
+import ./test_helpers/windows { phone }
 
 const usual_choices = Choices { bird_count: 1000, is_slow: false }
 

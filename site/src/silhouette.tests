@@ -1,4 +1,4 @@
-import ./helpers { busy_flock, is_mid_roll }
+import ./test_helpers/sample_flocks { busy_flock, is_mid_roll }
 
 fn area_of(shape: Silhouette) -> F32 {
   var area: F32 = 0

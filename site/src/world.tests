@@ -1,5 +1,6 @@
 import ./bird { Bird }
-import ./helpers { PlainLog, Screen, phone, usual_screens }
+import ./test_helpers/plain_log { PlainLog }
+import ./test_helpers/windows { Screen, phone, usual_screens }
 
 fn World.run(edit self, seconds: F64, aim: Aim? = none) {
   for _ in 0..(seconds / step_seconds).round().to_int_clamped(0, 99_999) { @step(aim) }
