@@ -28,7 +28,7 @@
 @custom-variant deep-roost (@media ((width >= 20rem) and (orientation: portrait)));
 
 /* The close-up is in the sky, and not in the corner. This is over 1.4 widths tall, which is `tall_shape` in
-   binoculars.stet. It's in whole numbers, since a browser rounds 1 / 1.4. */
+   close_up_place.stet. It's in whole numbers, since a browser rounds 1 / 1.4. */
 @custom-variant tall (@media (aspect-ratio < 10 / 14));
 
 @custom-variant notes-open (.overlay:has(.field-notes) &);
@@ -253,7 +253,7 @@ canvas { position: fixed; inset: 0; width: 100%; height: 100%; touch-action: non
 
 /* The toolbar */
 
-/* Its room ends at the close-up, by `corner_share` and `corner_inset` in binoculars.stet. */
+/* Its room ends at the close-up, by `corner_share` and `corner_inset` in close_up_place.stet. */
 .toolbar-room {
   --close-up-radius: 15vmin;
   position: fixed; inset: auto calc(var(--close-up-radius) * (1 + 1.15)) 1rem 1rem; container-type: inline-size;

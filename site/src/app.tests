@@ -2,7 +2,7 @@ import test_tabs {
   BoundingBox, BrowserTab, TestColor, becomes_true, css, open_blank_tab, open_tab, role, wait,
 }
 import shading { Vec2 }
-import ./binoculars
+import ./close_up_place { place_in }
 import ./test_helpers/windows { Screen, highest_perch, lowest_perch, phone }
 
 with test_tabs
@@ -360,8 +360,11 @@ test "in any tall window, the toolbar lies below the roost" {
   }
 }
 
+// The close-up's center and radius, in pixels.
 fn close_up_in(tab: BrowserTab, screen: Screen) -> (Vec2, F32) {
-  binoculars.circle_in(screen, tab.bounding_box(css(".below-captions")).y)
+  captions_share = F32(tab.bounding_box(css(".below-captions")).y) / F32(screen.height)
+  (center, radius) = place_in(screen.view(), captions_share) else panic("there's no room for it")
+  (screen.pixel_of(center), radius * F32(screen.width) / screen.view().size.x)
 }
 
 test "where the close-up is in a corner, the toolbar stays clear of it" {

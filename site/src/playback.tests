@@ -42,13 +42,20 @@ test "a skip before the page has found its first GPU hurries the opening evening
   expect playback.evening.dusk > 0.55
 }
 
+// A night lasts for 301 steps.
+fn two_steps_from_its_end() -> World {
+  var night = World(1000, dusk: 1)
+  for _ in 0..299 { night.step(none) }
+  night
+}
+
 type Start = sun_up | after_sunset | end_of_night
 
 fn Start.playback(self) -> Playback {
   match self {
     :sun_up => Playback(World(1000))
     :after_sunset => Playback(World(1000, dusk: 0.6))
-    :end_of_night => Playback(world.two_steps_from_its_end())
+    :end_of_night => Playback(two_steps_from_its_end())
   }
 }
 

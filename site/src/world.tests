@@ -6,10 +6,6 @@ fn World.run(edit self, seconds: F64, aim: Aim? = none) {
   for _ in 0..(seconds / step_seconds).round().to_int_clamped(0, 99_999) { @step(aim) }
 }
 
-pub fn two_steps_from_its_end() -> World {
-  World { ..World(1000, dusk: 1), seconds_of_night: night_seconds - 1.5 * step_seconds }
-}
-
 test "the flock wheels about above the marsh, and stays in sight" {
   set_time_limit(3m)
   var evening = World(1000), middles = List<F32>()

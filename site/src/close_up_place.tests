@@ -32,10 +32,3 @@ test "the close-up is below captions of any height, and moves only if they reach
     expect center.y + radius < view.top_left.y + view.size.y
   }
 }
-
-// The close-up's center and radius in pixels, below captions that are this many pixels tall.
-pub fn circle_in(screen: Screen, captions_height: F64) -> (Vec2, F32) {
-  (center, radius) = place_in(screen.view(), F32(captions_height) / F32(screen.height))
-    else panic("there's no room for the close-up")
-  (screen.pixel_of(center), radius * F32(screen.width) / screen.view().size.x)
-}
