@@ -1,4 +1,6 @@
 import ./camera
+import ./test_helpers/windows { Screen }
+import ./world { step_seconds }
 
 fn Controls.aim_after(edit self, seconds: F64) -> Aim? {
   @next_aim(
@@ -33,23 +35,23 @@ test "the arrows take over from the pointer, and Space dives" {
   expect controls.aim_after(0.1) == Aim { at: vec2(8, -30), is_diving: false }
 }
 
-const step = 1.0 / 30.0
-
-// Anything from a tall sliver to a wide one.
-data Shape { width: u8, height: u8 }
-
-fn Shape.view(self) -> Camera2d { camera.wide_view((F32(@width) + 50) / (F32(@height) + 50)) }
+// These make anything from a tall sliver of a window to a wide one.
+type Side = u16 where 50 <= it <= 305
 
 data Spot { across: u8, down: u8 }
 
 fn Spot.in_window(self) -> Vec2 { vec2(F32(@across), F32(@down)) / 255 }
 
 fn Controls.fly(edit self, edit hunter: Falcon, view: Camera2d) {
-  if @next_aim(view, hunter, step) is some(aim) { hunter.step(aim, step) }
+  if @next_aim(view, hunter, step_seconds) is some(aim) { hunter.step(aim, step_seconds) }
 }
 
-test "the falcon comes to wherever the pointer is, in any window" (shape: Shape, spot: Spot) {
-  view = shape.view()
+test "the falcon comes to wherever the pointer is, in any window" (
+  width: Side,
+  height: Side,
+  spot: Spot,
+) {
+  view = Screen { width, height }.view()
   var controls = Controls(), hunter = Falcon(vec2(-42, -64))
   for _ in 0..1800 {
     controls.point(spot.in_window())
@@ -62,10 +64,11 @@ test "the falcon comes to wherever the pointer is, in any window" (shape: Shape,
 data Move { pointer: Spot?, arrows: List<Arrow>, is_diving: Bool, steps: u8 }
 
 test "the falcon is never out of the picture for long, in any window" (
-  shape: Shape,
+  width: Side,
+  height: Side,
   moves: List<Move>,
 ) {
-  view = shape.view()
+  view = Screen { width, height }.view()
   var hunter = Falcon(vec2(-42, -64)), steps_unseen = 0
   for move in moves {
     var controls = Controls { idle_seconds: 0.0 }
@@ -76,7 +79,7 @@ test "the falcon is never out of the picture for long, in any window" (
       controls.fly(edit hunter, view)
       at = (hunter.at - view.top_left) / view.size
       steps_unseen = if 0 <= at.x <= 1 and 0 <= at.y <= 1 { 0 } else { steps_unseen + 1 }
-      expect F64(steps_unseen) * step < 3.0
+      expect F64(steps_unseen) * step_seconds < 3.0
     }
   }
 }
@@ -84,7 +87,7 @@ test "the falcon is never out of the picture for long, in any window" (
 test "a falcon that's out of the picture comes straight back, however far off the pointer is" {
   var controls = Controls()
   controls.point(vec2(0, 1))
-  aim = controls.next_aim(camera.wide_view(1.6), Falcon(vec2(60, 36)), step)
+  aim = controls.next_aim(camera.wide_view(1.6), Falcon(vec2(60, 36)), step_seconds)
   expect aim?.at == vec2(60, 27)
 }
 

@@ -2,8 +2,8 @@
 import shading { Vec2, clamp, direction, mix, modulo, sign, sin, smoothstep, vec2 }
 
 const cruising_speed: F32 = 16
-pub const diving_speed: F32 = 31
-pub const sighting_distance: F32 = 7
+const diving_speed: F32 = 31
+const sighting_distance: F32 = 7
 const trail_length = 24
 
 // Where the falcon is asked to go, and whether to dive there.
@@ -13,9 +13,9 @@ pub data Aim { at: Vec2, is_diving: Bool }
 pub const homeward = Aim { at: vec2(300, -250), is_diving: false }
 
 // With nobody flying it, the falcon climbs beside the flock and dives through it now and then.
-// It gives up as the light goes.
-pub fn instinct(time: F32, dusk: F32, prey: Vec2) -> Aim {
-  if 2 < modulo(time, 13) < 3.4 and dusk < 0.55 { return Aim { at: prey, is_diving: true } }
+// It gives up at sunset.
+pub fn instinct(time: F32, is_before_sunset: Bool, prey: Vec2) -> Aim {
+  if 2 < modulo(time, 13) < 3.4 and is_before_sunset { return Aim { at: prey, is_diving: true } }
   Aim { at: vec2(sin(time * 0.24) * 44, -64), is_diving: false }
 }
 

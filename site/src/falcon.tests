@@ -1,10 +1,10 @@
-const step: F32 = 1.0 / 30.0
+import ./world { step_seconds }
 
 test "the falcon flies to wherever it's sent, and circles there" (x: i8, y: i8) {
   goal = vec2(F32(x), F32(y))
   var hunter = Falcon(Vec2.zero())
   for tick in 0..600 {
-    hunter.step(Aim { at: goal, is_diving: false }, step)
+    hunter.step(Aim { at: goal, is_diving: false }, step_seconds)
     expect tick < 450 or (hunter.at - goal).length() < 13
   }
 }
@@ -12,7 +12,7 @@ test "the falcon flies to wherever it's sent, and circles there" (x: i8, y: i8) 
 test "one press makes a whole dive, and then the falcon slows again" {
   var hunter = Falcon(Vec2.zero()), speeds = List<F32>()
   for tick in 0..90 {
-    hunter.step(Aim { at: vec2(200, 0), is_diving: tick == 0 }, step)
+    hunter.step(Aim { at: vec2(200, 0), is_diving: tick == 0 }, step_seconds)
     speeds.push(hunter.velocity().length())
   }
 

@@ -1,6 +1,7 @@
 import shading { vec2 }
 import ./alarm { Roll }
 import ./test_helpers/windows { usual_screens }
+import ./world { step_seconds }
 
 // These are for a Scene's flock, which is just large enough for a step to have several instants.
 const instants_in_step = 2
@@ -8,7 +9,6 @@ const rest = 20
 const full_strength = 80
 
 const start_time: F32 = 46
-const step_seconds: F32 = 1.0 / 30.0
 const far_falcon = Threat { at: vec2(300, -250), heading: vec2(1, 0), tuck: 0, is_diving: false }
 
 // A small flock, whose falcon a test can put anywhere.

@@ -9,7 +9,7 @@ import ./wheeling { Wheel }
 // How tired a bird has to be to follow a neighbor down, to go on into the reeds, and to go first.
 // Those that are tired enough to follow but not to go on make the flock's early feints.
 const tired_to_follow: F32 = 0.1
-pub const tired_to_roost: F32 = 0.6
+const tired_to_roost: F32 = 0.6
 const tired_to_lead: F32 = 0.75
 
 // A bird's nerve fails at about this height, if it's going to.

@@ -50,7 +50,7 @@ pub fn Sky.color_at(self, at: Vec2) -> Rgb {
 }
 
 // The sky with nothing in it.
-pub fn Sky.air(self, at: Vec2) -> Rgb {
+fn Sky.air(self, at: Vec2) -> Rgb {
   height = max(-at.y, 0)
   upper = @colors.middle.mix(@colors.zenith, 1 - exp(-(height / 56).pow(2.6)))
     * (1 - smoothstep(50, 260, height) * 0.6)

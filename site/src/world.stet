@@ -78,7 +78,7 @@ pub fn World.step(edit self, aim: Aim?) {
 
   @pass_time(aim is none)
   wheel = Wheel { time: F32(@time), dusk: @dusk }
-  chosen = aim else falcon.instinct(F32(@time - opening_seconds), @dusk, wheel.center())
+  chosen = aim else falcon.instinct(F32(@time - opening_seconds), @dusk < sunset, wheel.center())
   @hunter.step(if @dusk < 1 { chosen } else { falcon.homeward }, step_seconds)
   @dives.follow_falcon(@hunter.is_diving(), aim?.is_diving else false, @starlings.roosting.perches)
   @starlings.step(wheel, @hunter.threat(), @stems, step_seconds)
