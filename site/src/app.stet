@@ -21,7 +21,7 @@ import ./reports { FieldNotes, LatestReport }
 import ./toolbar { FlockSize, Tool, Toolbar }
 import ./world { World }
 
-var screen: HTMLCanvasElement? = none
+var canvas: HTMLCanvasElement? = none
 var has_gpu: Bool? = none
 var has_lost_a_gpu = false
 var input = Controls()
@@ -60,7 +60,7 @@ task let_go_on_leaving {
 }
 
 task play {
-  run while @has_gpu == true and @screen is some(canvas)
+  run while @has_gpu == true and @canvas is some(canvas)
 
   var playback = Playback.on_new_gpu(edit @choices, address.opening_dusk(), @has_lost_a_gpu)
   show_new_evening(playback.evening)
@@ -182,7 +182,7 @@ view Page() {
       aria-label="A falcon and a cloud of starlings over a reed bed at sunset. The arrow keys fly the falcon, and Space dives."
       tabindex="0"
       autofocus
-      on.mount={@screen = element}
+      on.mount={@canvas = element}
       on.pointermove={follow(event)}
       on.pointerdown={
         follow(event)

@@ -1,34 +1,20 @@
-import test_tabs {
-  BoundingBox, BrowserTab, TestColor, becomes_true, css, open_blank_tab, open_tab, role, wait,
-}
 import shading { Vec2 }
+import test_tabs { BoundingBox, BrowserTab, TestColor, becomes_true, css, open_tab, role, wait }
 import ./close_up_place { place_in }
+import ./test_helpers/tabs {
+  Setup, click_here, dive_into_flock, for_pixels, for_words, lose_gpu_until_it_returns, open_marsh,
+  play_for,
+}
+import ./test_helpers/words {
+  aim, announced, are_notes_open, counts_shown, figures_shown, invitation, is_list_open,
+  night_story, opening_story, report_title, sizes, story, summary,
+}
 import ./test_helpers/windows { Screen, highest_perch, lowest_perch, phone }
 
 with test_tabs
 
 // The window shows 160 by 112 of the world's units, from (-80, -80).
 const pixels_per_unit = 4.0
-
-const invitation = "You are the falcon. Point to fly, and press to dive."
-
-// A test's GPU is slow, so most tests ask for a small flock.
-fn open_marsh(address: Str = "/?birds=4000") -> BrowserTab {
-  tab = open_blank_tab()
-  tab.add_gpu()
-  tab.resize(640, 448)
-  tab.visit(address)
-  play_for(tab, 100ms)
-  tab
-}
-
-// Lets time pass, and draws only the last of it.
-fn play_for(tab: BrowserTab, time: Duration) {
-  tab.set_gpu_drawing(false)
-  wait(time - 35ms)
-  tab.set_gpu_drawing(true)
-  wait(35ms)
-}
 
 fn point_at(tab: BrowserTab, x: F64, y: F64) {
   tab.point_at(css("canvas"), (x + 80.0) * pixels_per_unit, (y + 80.0) * pixels_per_unit)
@@ -57,18 +43,13 @@ fn patch(tab: BrowserTab, x: F64, y: F64) -> Int {
   List.filled_by(24, k => brightness(tab, x + F64(k % 8) - 3.5, y + F64(k / 8) - 1.0)).sum() / 24
 }
 
-// The numbers of birds that are flying, roosting and rolling.
-fn counts_shown(tab: BrowserTab) -> List<Int> {
-  tab.texts(css(".captions dd")).filter_map(text => text.replace(",", "").to_int())
-}
-
 test "a browser with no GPU is told what it needs" {
   expect open_tab("/").is_visible("This page needs a browser that has WebGPU.")
 }
 
 test "the sun hangs in an evening sky, over a far shore and water that mirrors it" {
   set_time_limit(15m)
-  tab = open_marsh()
+  tab = open_marsh("/?birds=4000", for_pixels)
   (high, low) = (color_at(tab, 70.0, -70.0), color_at(tab, -70.0, -7.0))
   expect high.b > high.r + 30 and low.r > low.b + 60
   expect brightness(tab, -42.0, -13.0) > 235
@@ -78,7 +59,7 @@ test "the sun hangs in an evening sky, over a far shore and water that mirrors i
 
 test "a bed of sunlit reeds stands in front of the water" {
   set_time_limit(15m)
-  tab = open_marsh()
+  tab = open_marsh("/?birds=4000", for_pixels)
   (water, bed) = (strip(tab, 0.0, 3.0, 20), strip(tab, 0.0, 17.0, 20))
   expect water.all(level => level > 140)
   expect bed.any(level => level < 85) and bed.any(level => 100 < level < 140)
@@ -86,18 +67,18 @@ test "a bed of sunlit reeds stands in front of the water" {
 
 test "a cloud of starlings darkens the middle of the sky" {
   set_time_limit(15m)
-  tab = open_marsh(address: "/")
+  tab = open_marsh("/", for_pixels)
   expect tab.texts(css(".captions dt")).map(label => label.lower_ascii())
     == ["flying", "roosting", "in a roll"]
   expect tab.texts(css(".captions dd")) == ["100,000", "0", "0"]
-  expect tab.is_visible("Each bird is watching its seven nearest neighbors.")
+  expect tab.is_visible(opening_story)
   expect 60 < shade(tab, 5.0, -42.0) < 160
   expect shade(tab, 5.0, -8.0) > 170 and shade(tab, 50.0, -42.0) > 170
 }
 
 test "the falcon flies toward the pointer, and dives when it's pressed" {
   set_time_limit(15m)
-  tab = open_marsh()
+  tab = open_marsh("/?birds=4000", for_pixels)
   expect brightness(tab, -41.5, -64.0) < 50
 
   expect tab.is_visible(invitation)
@@ -117,7 +98,7 @@ test "the falcon flies toward the pointer, and dives when it's pressed" {
 
 // The darkest that the middle of the flock gets while the falcon is still over 20 units away.
 fn darkest_ahead_of_falcon(is_diving: Bool) -> Int {
-  tab = open_marsh(address: "/?birds=30000")
+  tab = open_marsh("/?birds=30000", for_pixels)
   point_at(tab, 0.0, -44.0)
   if is_diving { tab.pointer_down() }
   play_for(tab, 300ms)
@@ -140,7 +121,7 @@ test "a dive sends a dark ripple ahead of the falcon" {
 
 test "after sunset the birds pour down a funnel, and darken the reeds" {
   set_time_limit(1h)
-  tab = open_marsh(address: "/?birds=4000&dusk=0.78")
+  tab = open_marsh("/?birds=4000&dusk=0.78", for_pixels)
   (bare_reeds, open_water) = (patch(tab, 4.0, 12.0), patch(tab, 4.0, 4.0))
 
   play_for(tab, 3s)
@@ -157,7 +138,7 @@ test "after sunset the birds pour down a funnel, and darken the reeds" {
 
 test "slow motion gives the falcon a fifth of its speed" {
   set_time_limit(15m)
-  tab = open_marsh(address: "/?birds=1000")
+  tab = open_marsh("/?birds=1000", for_pixels)
   tab.click("Slow motion")
   expect tab.attribute("Slow motion", "aria-pressed") == "true"
 
@@ -167,7 +148,7 @@ test "slow motion gives the falcon a fifth of its speed" {
 
 test "the sun can be hurried down, and a new evening brings it back" {
   set_time_limit(15m)
-  tab = open_marsh(address: "/?birds=1000")
+  tab = open_marsh("/?birds=1000", for_pixels)
   tab.click("Skip to sunset")
   play_for(tab, 5s)
   expect brightness(tab, -42.0, -13.0) < 200 and tab.is_disabled("Skip to sunset")
@@ -190,7 +171,7 @@ fn turns_out_hurried(tab: BrowserTab) -> Bool {
 
 test "a skip just after N hurries the new evening" {
   set_time_limit(15m)
-  tab = open_marsh(address: "/?birds=1000&dusk=0.6")
+  tab = open_marsh("/?birds=1000&dusk=0.6", for_pixels)
   tab.press("n")
   play_for(tab, 300ms)
   tab.press("t")
@@ -199,7 +180,7 @@ test "a skip just after N hurries the new evening" {
 
 test "the button skips to sunset during a fade, and hurries only the next evening" {
   set_time_limit(15m)
-  tab = open_marsh(address: "/?birds=1000&dusk=0.6")
+  tab = open_marsh("/?birds=1000&dusk=0.6", for_pixels)
   expect tab.is_disabled("Skip to sunset")
   tab.click("New evening")
   play_for(tab, 300ms)
@@ -215,7 +196,7 @@ test "the button skips to sunset during a fade, and hurries only the next evenin
 
 test "a second N cancels a skip in the same fade" {
   set_time_limit(15m)
-  tab = open_marsh(address: "/?birds=1000")
+  tab = open_marsh("/?birds=1000", for_pixels)
   for key in ["n", "t", "n"] {
     tab.press(key)
     play_for(tab, 200ms)
@@ -230,7 +211,7 @@ test "a second N cancels a skip in the same fade" {
 // The night ends ten seconds in.
 test "a skip hurries the next evening if the night is fading out, but not before" {
   set_time_limit(30m)
-  tab = open_marsh(address: "/?birds=1000&dusk=1")
+  tab = open_marsh("/?birds=1000&dusk=1", for_pixels)
   is_fading = each(true, false)
   play_for(tab, if is_fading { 10300ms } else { 8s })
   expect (brightness(tab, 50.3, -55.0) < 170) == is_fading  // This is the moon.
@@ -243,7 +224,7 @@ test "a skip hurries the next evening if the night is fading out, but not before
 
 test "a skip after sunset doesn't hurry an evening that starts again with a new GPU" {
   set_time_limit(15m)
-  tab = open_marsh(address: "/?birds=1000&dusk=0.54")
+  tab = open_marsh("/?birds=1000&dusk=0.54", for_pixels)
   play_for(tab, 2s)
   expect tab.is_disabled("Skip to sunset")
   tab.press("t")
@@ -255,7 +236,7 @@ test "a skip after sunset doesn't hurry an evening that starts again with a new 
 
 test "the evening starts again if the browser takes its GPU away" {
   set_time_limit(15m)
-  tab = open_marsh(address: "/?birds=1000&dusk=0.9")
+  tab = open_marsh("/?birds=1000&dusk=0.9", for_pixels)
   play_for(tab, 5s)
   expect counts_shown(tab)[1] > 0
 
@@ -275,7 +256,7 @@ fn colors_in_close_up(tab: BrowserTab, radius: F64) -> List<TestColor> {
 
 test "the binoculars show a green bird, with pale threads to its dark neighbors" {
   set_time_limit(15m)
-  tab = open_marsh()
+  tab = open_marsh("/?birds=4000", for_pixels)
   expect colors_in_close_up(tab, 0.2).any(color => color.g > color.r + 50)
   expect 0 < colors_in_close_up(tab, 2.0).count(color => color.g > 220 and color.b > 200) < 20
   expect [3.0, 4.0, 5.0, 6.0].any(
@@ -293,9 +274,9 @@ test "the binoculars show a green bird, with pale threads to its dark neighbors"
 
 test "at night, mist lies over the reeds, and then a new evening begins by itself" {
   set_time_limit(15m)
-  tab = open_marsh(address: "/?birds=1000&dusk=1")
+  tab = open_marsh("/?birds=1000&dusk=1", for_pixels)
   expect [-60.0, -40.0, -20.0, 0.0, 20.0].any(x => patch(tab, x, 14.0) > patch(tab, x, 23.5) + 25)
-  expect tab.is_visible("It’s too dark to hunt. Another evening is on its way.")
+  expect tab.is_visible(night_story)
 
   play_for(tab, 14s)
   expect brightness(tab, -42.0, -13.0) > 235 and counts_shown(tab)[0] == 1000
@@ -303,12 +284,8 @@ test "at night, mist lies over the reeds, and then a new evening begins by itsel
 
 test "on a phone that asks for less motion, everything fits and starts slow" {
   set_time_limit(15m)
-  tab = open_blank_tab()
-  tab.add_gpu()
-  tab.resize(360, 700)
-  tab.set_reduced_motion(true)
-  tab.visit("/?birds=1000")
-  play_for(tab, 100ms)
+  screen = Screen { width: 360, height: 700 }
+  tab = open_marsh("/?birds=1000", Setup { ..for_words, screen, asks_for_less_motion: true })
   expect tab.attribute("Slow motion", "aria-pressed") == "true"
 
   boxes = tab.bounding_boxes(css("hgroup, dl, .invitation, .toolbar"))
@@ -320,27 +297,18 @@ test "on a phone that asks for less motion, everything fits and starts slow" {
   }
 }
 
-fn open_on(screen: Screen, has_touch: Bool) -> BrowserTab {
-  tab = open_blank_tab()
-  tab.add_gpu()
-  if has_touch { tab.add_touch_screen() }
-  tab.resize(screen.width, screen.height)
-  tab.visit("/?birds=1000")
-  play_for(tab, 100ms)
-  tab
-}
-
 // How far down the window the lowest bird can roost, in pixels.
 fn foot_of_roost(screen: Screen) -> F64 { F64(screen.pixel_of(lowest_perch()).y) }
 
 test "on a phone, the toolbar lies below the roost" {
   set_time_limit(15m)
-  expect open_on(phone, false).bounding_box(css(".toolbar")).y > foot_of_roost(phone)
+  tab = open_marsh("/?birds=1000", Setup { ..for_words, screen: phone })
+  expect tab.bounding_box(css(".toolbar")).y > foot_of_roost(phone)
 }
 
 test "on a phone, sunlit reeds stand below the roost, all the way down" {
   set_time_limit(15m)
-  tab = open_on(phone, false)
+  tab = open_marsh("/?birds=1000", Setup { ..for_pixels, screen: phone })
   for y in [700.0, 735.0, 770.0] {
     row = List.filled_by(40, k => tab.color_at(css("canvas"), 220.0 + F64(k) * 2.0, y))
     expect row.count(color => color.r > color.b + 25) > 5 and row.count(color => color.r < 60) > 5
@@ -350,8 +318,12 @@ test "on a phone, sunlit reeds stand below the roost, all the way down" {
 // A touch screen has larger buttons, and a window that's wide enough has their labels.
 test "in any tall window, the toolbar lies below the roost" {
   set_time_limit(30m)
-  tab = open_on(phone, each(true, false))
-  tab.set_gpu_drawing(false)
+  tab = open_marsh("/?birds=1000", Setup {
+    ..for_words,
+    screen: phone,
+    has_touch: each(true, false),
+  })
+
   for width in [u16(320), 360, 480, 736, 800, 1400] {
     for height in [width * 3 / 2, width * 2, width * 5] {
       tab.resize(width, height)
@@ -369,8 +341,12 @@ fn close_up_in(tab: BrowserTab, screen: Screen) -> (Vec2, F32) {
 
 test "where the close-up is in a corner, the toolbar stays clear of it" {
   set_time_limit(30m)
-  tab = open_on(phone, each(true, false))
-  tab.set_gpu_drawing(false)
+  tab = open_marsh("/?birds=1000", Setup {
+    ..for_words,
+    screen: phone,
+    has_touch: each(true, false),
+  })
+
   for width in [u16(480), 640, 736, 737, 780, 800, 900, 960, 1024, 1130, 1400] {
     for height in [u16(360), 600, width] {
       tab.resize(width, height)
@@ -422,7 +398,8 @@ fn expect_close_up_between_captions_and_roost(tab: BrowserTab, screen: Screen) {
 
 test "on a small upright phone, the close-up lies below the counts and above the roost" {
   set_time_limit(30m)
-  tab = open_on(Screen { width: 320, height: 520 }, true)
+  screen = Screen { width: 320, height: 520 }
+  tab = open_marsh("/?birds=1000", Setup { ..for_pixels, screen, has_touch: true })
   for has_report in [false, true] {
     if has_report { play_for(tab, 6600ms) }
     expect (report_title(tab) != "") == has_report
@@ -439,7 +416,7 @@ test "on a small upright phone, the close-up lies below the counts and above the
 // The close-up leaves its corner at a height of 1.4 widths, and the captions grow at 481 pixels.
 test "in windows of any shape, the close-up is clear of the captions, even of the longest line" {
   set_time_limit(30m)
-  tab = open_undrawn(each("/?birds=1000", "/?birds=1000&dusk=1"))
+  tab = open_marsh(each("/?birds=1000", "/?birds=1000&dusk=1"), for_words)
   for width in [u16(320), 343, 360, 375, 400, 440, 480, 568, 736, 1400] {
     for height in [u16(260), 481, width * 7 / 5, width * 7 / 5 + 1, width * 8 / 5, width * 2] {
       tab.resize(width, height)
@@ -455,8 +432,7 @@ test "in windows of any shape, the close-up is clear of the captions, even of th
 
 test "around the width of a phone held sideways, each button shows an icon or words" {
   set_time_limit(30m)
-  tab = open_on(phone, true)
-  tab.set_gpu_drawing(false)
+  tab = open_marsh("/?birds=1000", Setup { ..for_words, screen: phone, has_touch: true })
   labels = Tool.all.map(tool => "{tool.label}") + ["Flock size"]
   for width in 730..=775 {
     for height in [280, 360, 500, 1133] {
@@ -471,7 +447,7 @@ test "around the width of a phone held sideways, each button shows an icon or wo
 
 test "the arrow keys and Space dive the falcon into the flock, even after a click on a button" {
   set_time_limit(15m)
-  tab = open_marsh(address: "/?birds=1000")
+  tab = open_marsh("/?birds=1000", for_pixels)
   tab.click("Binoculars")
   tab.key_down("down")
   tab.key_down("space")
@@ -483,8 +459,7 @@ test "the arrow keys and Space dive the falcon into the flock, even after a clic
 // Presses and lets go at a point of the toolbar, whether or not there's a button that works there.
 fn click_toolbar_at(tab: BrowserTab, x: F64) {
   tab.point_at(css(".toolbar"), x, 18.0)
-  tab.pointer_down()
-  tab.pointer_up()
+  click_here(tab)
 }
 
 fn left_edge_of(tab: BrowserTab, label: Str) -> F64 {
@@ -493,7 +468,7 @@ fn left_edge_of(tab: BrowserTab, label: Str) -> F64 {
 
 test "the keys still fly the falcon after a click on a button that's disabled" {
   set_time_limit(15m)
-  tab = open_marsh(address: "/?birds=1000&dusk=0.56")
+  tab = open_marsh("/?birds=1000&dusk=0.56", for_pixels)
   expect tab.is_disabled("Skip to sunset")
   click_toolbar_at(tab, left_edge_of(tab, "Skip to sunset") + 10.0)
   tab.key_down("down")
@@ -505,7 +480,7 @@ test "the keys still fly the falcon after a click on a button that's disabled" {
 // The invitation goes away once the viewer has the falcon.
 test "the arrows fly the falcon wherever the focus is, and Space presses a button that has it" {
   set_time_limit(30m)
-  tab = open_marsh(address: "/?birds=1000")
+  tab = open_marsh("/?birds=1000", for_pixels)
   tab.set_gpu_drawing(false)
   tabs_past_sky = each(0..=Tool.all.size)
   if tabs_past_sky == 0 { click_toolbar_at(tab, 2.0) }
@@ -527,7 +502,7 @@ test "the arrows fly the falcon wherever the focus is, and Space presses a butto
 
 test "a key that's held as the viewer leaves the tab is let go" {
   set_time_limit(15m)
-  tab = open_marsh(address: "/?birds=1000")
+  tab = open_marsh("/?birds=1000", for_pixels)
   tab.key_down("space")
   play_for(tab, 100ms)
   expect not tab.is_visible(invitation)
@@ -540,7 +515,7 @@ test "a key that's held as the viewer leaves the tab is let go" {
 
 test "a dive that's held with the pointer goes on after a tap on Space" {
   set_time_limit(15m)
-  tab = open_marsh(address: "/?birds=1000")
+  tab = open_marsh("/?birds=1000", for_pixels)
   point_at(tab, 0.0, -44.0)
   tab.pointer_down()
   tab.press("space")
@@ -554,7 +529,7 @@ test "a dive that's held with the pointer goes on after a tap on Space" {
 
 test "a shortcut that's held down acts once" {
   set_time_limit(1h)
-  tab = open_marsh(address: "/?birds=1000")
+  tab = open_marsh("/?birds=1000", for_pixels)
   for tool in reverse Tool.all {
     tab.key_down(tool.key)
     play_for(tab, 1700ms)  // A new evening has faded in by then.
@@ -573,48 +548,19 @@ test "a shortcut that's held down acts once" {
 
 test "a device that asks for very few birds gets the smallest flock" {
   set_time_limit(15m)
-  expect counts_shown(open_marsh(address: "/?birds=500")) == [1000, 0, 0]
+  expect counts_shown(open_marsh("/?birds=500", for_pixels)) == [1000, 0, 0]
 }
 
 // A hidden tab gets no frames, so it never asks the GPU for a count.
 test "the counts are right before their first reading" {
   set_time_limit(15m)
-  tab = open_blank_tab()
-  tab.add_gpu()
-  tab.hide()
-  tab.visit("/?birds=1234")
+  tab = open_marsh("/?birds=1234", Setup { ..for_words, is_hidden: true })
   expect counts_shown(tab) == [1234, 0, 0]
 }
 
-const aim = "Aim to warn as many birds as you can without their seeing you."
-
-// These tests read only the words that lie over the picture, so it isn't drawn.
-fn open_undrawn(address: Str, screen: Screen = Screen { width: 960, height: 600 }) -> BrowserTab {
-  tab = open_blank_tab()
-  tab.add_gpu()
-  tab.resize(screen.width, screen.height)
-  tab.set_frame_rate(20)
-  tab.visit(address)
-  tab.set_gpu_drawing(false)
-  tab
-}
-
-fn click_sky(tab: BrowserTab) {
-  tab.pointer_down()
-  tab.pointer_up()
-}
-
-fn report_title(tab: BrowserTab) -> Text { tab.texts(css(".report h2")).join("") }
-
-fn figures_shown(tab: BrowserTab) -> List<Int> {
-  tab.texts(css(".report dd")).filter_map(text => text.replace(",", "").to_int())
-}
-
-fn announced(tab: BrowserTab) -> Text { tab.texts(css("main [role=status]")).join("") }
-
 test "the falcon's own dive is reported, but isn't announced or a best" {
   set_time_limit(15m)
-  tab = open_undrawn("/?birds=2000")
+  tab = open_marsh("/?birds=2000", for_words)
   wait(4s)
   expect report_title(tab) == "" and tab.is_visible(aim)
 
@@ -628,13 +574,13 @@ test "the falcon's own dive is reported, but isn't announced or a best" {
 
 test "a dive that nobody sees is reported, and a second click is part of it until it has stopped" {
   set_time_limit(15m)
-  tab = open_undrawn("/?birds=2000")
+  tab = open_marsh("/?birds=2000", for_words)
   tab.point_at(css("canvas"), 1.0, 1.0)
   wait(3s)
-  click_sky(tab)
+  click_here(tab)
   gap = each(1s, 1500ms)
   wait(gap)
-  click_sky(tab)
+  click_here(tab)
   wait(3200ms)
 
   number = if gap == 1s { 1 } else { 2 }
@@ -644,17 +590,9 @@ test "a dive that nobody sees is reported, and a second click is part of it unti
   expect tab.is_visible(aim)
 }
 
-// Holds a dive for long enough to reach the flock from where the falcon starts.
-fn dive_into_flock(tab: BrowserTab) {
-  tab.point_at(css("canvas"), 480.0, 200.0)
-  tab.pointer_down()
-  wait(500ms)
-  tab.pointer_up()
-}
-
 test "a best is marked and announced, and a press on its report dives" {
   set_time_limit(15m)
-  tab = open_undrawn("/?birds=1000")
+  tab = open_marsh("/?birds=1000", for_words)
   dive_into_flock(tab)
   wait(3200ms)
   expect report_title(tab) == "Dive 1 yours Best yet" and not tab.is_visible(aim)
@@ -662,39 +600,29 @@ test "a best is marked and announced, and a press on its report dives" {
 
   box = tab.bounding_box(css(".report"))
   tab.point_at(css("canvas"), box.x + box.width / 2.0, box.y + box.height / 2.0)
-  click_sky(tab)
+  click_here(tab)
   wait(3200ms)
   expect report_title(tab).starts_with("Dive 2 yours")
 }
 
 test "a new evening drops the report and any dive that's still open, and counts from 1 again" {
   set_time_limit(15m)
-  tab = open_undrawn("/?birds=1000")
+  tab = open_marsh("/?birds=1000", for_words)
   dive_into_flock(tab)
   wait(3200ms)
   expect report_title(tab) == "Dive 1 yours Best yet"
 
-  click_sky(tab)
+  click_here(tab)
   wait(100ms)
   if each(true, false) { tab.press("n") } else { tab.lose_gpu(missing_for: 1s) }
   wait(1s)
   always(() => report_title(tab) == "" and not tab.is_visible(aim), () => wait(4s))
   expect announced(tab) == ""
 
-  click_sky(tab)
+  click_here(tab)
   wait(3200ms)
   expect report_title(tab).starts_with("Dive 1 yours")
 }
-
-// The page looks for its GPU two seconds after it has gone.
-fn lose_gpu_until_it_returns(tab: BrowserTab) {
-  tab.lose_gpu(missing_for: 1s)
-  wait(2s)
-}
-
-fn story(tab: BrowserTab) -> Text { tab.texts(css(".story")).join("") }
-
-const opening_story = "Each bird is watching its seven nearest neighbors."
 
 // A hurried sun that's up takes 4⅛ seconds to set, so a fade and a second evening would be too
 // slow.
@@ -706,7 +634,7 @@ fn is_sun_hurried_down(tab: BrowserTab) -> Bool {
 
 test "a skip doesn't outlast an evening that's lost with the GPU, and the next can have its own" {
   set_time_limit(30m)
-  tab = open_undrawn("/?birds=1000")
+  tab = open_marsh("/?birds=1000", for_words)
   tab.press("t")
   wait(20s)
   lose_gpu_until_it_returns(tab)
@@ -720,7 +648,7 @@ test "a skip doesn't outlast an evening that's lost with the GPU, and the next c
 
 test "a size that's chosen just before the GPU goes, or while it's away, begins one evening" {
   set_time_limit(15m)
-  tab = open_undrawn("/?birds=1500&dusk=0.7")
+  tab = open_marsh("/?birds=1500&dusk=0.7", for_words)
   is_chosen_first = each(true, false)
   if is_chosen_first { tab.press("1") } else { tab.lose_gpu(missing_for: 1s) }
   wait(400ms)
@@ -734,7 +662,7 @@ test "a size that's chosen just before the GPU goes, or while it's away, begins 
 
 test "a skip in a fade that the GPU's loss cuts short hurries the new evening, and no other" {
   set_time_limit(30m)
-  tab = open_undrawn("/?birds=1000")
+  tab = open_marsh("/?birds=1000", for_words)
   tab.press("n")
   tab.press("t")
   wait(400ms)
@@ -748,7 +676,7 @@ test "a skip in a fade that the GPU's loss cuts short hurries the new evening, a
 
 test "while the GPU is away, a skip counts only for a new evening that I've asked for" {
   set_time_limit(15m)
-  tab = open_undrawn("/?birds=1000")
+  tab = open_marsh("/?birds=1000", for_words)
   tab.lose_gpu(missing_for: 1s)
   asks_for_evening = each(true, false)
   if asks_for_evening { tab.press("n") }
@@ -759,7 +687,7 @@ test "while the GPU is away, a skip counts only for a new evening that I've aske
 
 test "once a new evening has begun, a loss of the GPU goes back to the address's dusk" {
   set_time_limit(15m)
-  tab = open_undrawn("/?birds=1000&dusk=0.9")
+  tab = open_marsh("/?birds=1000&dusk=0.9", for_words)
   tab.press("n")
   wait(3s)
   expect tab.is_enabled("Skip to sunset")
@@ -769,14 +697,9 @@ test "once a new evening has begun, a loss of the GPU goes back to the address's
   expect counts_shown(tab)[1] > 0
 }
 
-// The best of the evening and of the visit, and the birds that have seen no dive.
-fn summary(tab: BrowserTab) -> List<Text> { tab.texts(css(".field-notes dd")) }
-
-fn are_notes_open(tab: BrowserTab) -> Bool { tab.is_visible(css(".field-notes")) }
-
 test "the notes start closed, F or their button opens and closes them, and Escape closes them" {
   set_time_limit(15m)
-  tab = open_undrawn("/?birds=1000")
+  tab = open_marsh("/?birds=1000", for_words)
   for is_open in [true, false] {
     expect are_notes_open(tab) != is_open
     tab.press("f")
@@ -799,7 +722,7 @@ test "the notes start closed, F or their button opens and closes them, and Escap
 
 test "the notes follow the evening while they're open" {
   set_time_limit(15m)
-  tab = open_undrawn("/?birds=2000")
+  tab = open_marsh("/?birds=2000", for_words)
   tab.press("f")
   wait(7s)
   expect tab.texts(css(".field-notes h2")) == ["Field notes 1 dive this evening"]
@@ -815,7 +738,7 @@ test "the notes follow the evening while they're open" {
 
 test "the notes keep only the visit's best when an evening begins, and nothing after a reload" {
   set_time_limit(15m)
-  tab = open_undrawn("/?birds=1000")
+  tab = open_marsh("/?birds=1000", for_words)
   tab.press("f")
   dive_into_flock(tab)
   wait(3200ms)
@@ -823,7 +746,7 @@ test "the notes keep only the visit's best when an evening begins, and nothing a
   best = "{warned} warned, dive 1"
   expect warned > 0 and summary(tab)[..2] == [best, "{best} with 1,000 birds"]
 
-  click_sky(tab)
+  click_here(tab)
   wait(100ms)
   if each(true, false) { tab.press("n") } else { tab.lose_gpu(missing_for: 1s) }
   wait(4s)
@@ -875,13 +798,17 @@ fn expect_every_report_in_reach(tab: BrowserTab) {
 // None of these dives is seen, so the report is at its tallest, with the aim below it.
 test "in tall windows, twenty reports are in reach and clear of the roost, and take no dive" {
   set_time_limit(30m)
-  tab = open_on(phone, each(true, false))
-  tab.set_gpu_drawing(false)
+  tab = open_marsh("/?birds=1000", Setup {
+    ..for_words,
+    screen: phone,
+    has_touch: each(true, false),
+  })
+
   tab.set_frame_rate(15)
   tab.point_at(css("canvas"), 1.0, 1.0)
   wait(2s)
   for _ in 0..21 {
-    click_sky(tab)
+    click_here(tab)
     wait(1400ms)
   }
 
@@ -917,7 +844,7 @@ test "in tall windows, twenty reports are in reach and clear of the roost, and t
 
 test "the keys 1 to 4 each bring on an evening with their own size of flock" {
   set_time_limit(30m)
-  tab = open_undrawn("/?birds=1000")
+  tab = open_marsh("/?birds=1000", for_words)
   tab.set_frame_rate(15)
   for (key, birds) in [("2", 10_000), ("1", 2000), ("3", 30_000), ("4", 100_000)] {
     tab.press(key)
@@ -928,7 +855,7 @@ test "the keys 1 to 4 each bring on an evening with their own size of flock" {
 
 test "the key of the size that's chosen doesn't fade the picture, or take the report away" {
   set_time_limit(15m)
-  tab = open_undrawn("/?birds=2000")
+  tab = open_marsh("/?birds=2000", for_words)
   play_for(tab, 6600ms)
   sky = brightness(tab, 78.0, -73.0)
   tab.press("1")
@@ -941,7 +868,7 @@ test "the key of the size that's chosen doesn't fade the picture, or take the re
 
 test "the size that I chose outlasts New evening, and the loss of the GPU" {
   set_time_limit(15m)
-  tab = open_undrawn("/?birds=1000")
+  tab = open_marsh("/?birds=1000", for_words)
   tab.press("1")
   wait(3s)
   tab.press("n")
@@ -960,7 +887,7 @@ test "the size that I chose outlasts New evening, and the loss of the GPU" {
 
 test "the aim, Best yet and the notes' best go by the size of the flock in the sky" {
   set_time_limit(30m)
-  tab = open_undrawn("/?birds=2000")
+  tab = open_marsh("/?birds=2000", for_words)
   tab.press("f")
   dive_into_flock(tab)
   wait(3200ms)
@@ -981,7 +908,7 @@ test "the aim, Best yet and the notes' best go by the size of the flock in the s
 
 test "a choice goes into the address with no step for Back, and its evening starts with the sun up" {
   set_time_limit(15m)
-  tab = open_marsh(address: "/?birds=1500&dusk=0.3#reeds")
+  tab = open_marsh("/?birds=1500&dusk=0.3#reeds", for_pixels)
   tab.visit("/?birds=1500&dusk=0.3#sky")
   expect not is_sun_up(tab)
 
@@ -994,10 +921,6 @@ test "a choice goes into the address with no step for Back, and its evening star
   expect tab.address().ends_with("#reeds")
 }
 
-const sizes = ["2,000 birds", "10,000 birds", "30,000 birds", "100,000 birds"]
-
-fn is_list_open(tab: BrowserTab) -> Bool { tab.is_visible(role(:menu)) }
-
 // Opens the list to look, and closes it again.
 fn marked_sizes(tab: BrowserTab) -> List<Text> {
   tab.click("Flock size")
@@ -1008,7 +931,7 @@ fn marked_sizes(tab: BrowserTab) -> List<Text> {
 
 test "a size from the list brings on a new evening with no dive of mine, and outlasts a reload" {
   set_time_limit(15m)
-  tab = open_undrawn("/?birds=10000")
+  tab = open_marsh("/?birds=10000", for_words)
   expect marked_sizes(tab) == ["10,000 birds"]
 
   tab.click("Flock size")
@@ -1026,7 +949,7 @@ test "a size from the list brings on a new evening with no dive of mine, and out
 
 test "no size is marked for a flock of 1,500, and a size's key works in the open list" {
   set_time_limit(15m)
-  tab = open_undrawn("/?birds=1500")
+  tab = open_marsh("/?birds=1500", for_words)
   expect marked_sizes(tab).is_empty()
 
   // The second time, it only closes the list.
@@ -1044,7 +967,7 @@ test "no size is marked for a flock of 1,500, and a size's key works in the open
 // The invitation would go at a dive, or at an arrow that reached the falcon.
 test "the list works by keyboard alone without a dive, and Space dives after the pointer chooses" {
   set_time_limit(15m)
-  tab = open_undrawn("/?birds=1000")
+  tab = open_marsh("/?birds=1000", for_words)
   for _ in 0..6 { tab.press("tab") }
   for key in ["enter", "space"] {
     expect tab.is_focused("Flock size")
@@ -1070,7 +993,7 @@ test "the list works by keyboard alone without a dive, and Space dives after the
 
 test "a double click on a size, a held Space on one, or a press outside the list doesn't dive" {
   set_time_limit(15m)
-  tab = open_undrawn("/?birds=2000")
+  tab = open_marsh("/?birds=2000", for_words)
   tab.click("Flock size")
   tab.press("down")
   tab.key_down("space")
@@ -1079,7 +1002,7 @@ test "a double click on a size, a held Space on one, or a press outside the list
   expect not is_list_open(tab)
 
   tab.click("Flock size")
-  click_sky(tab)
+  click_here(tab)
   expect not is_list_open(tab)
   wait(200ms)
   expect tab.is_visible(invitation)
@@ -1089,7 +1012,7 @@ test "a double click on a size, a held Space on one, or a press outside the list
   tab.double_click("2,000 birds")
   wait(3s)
   expect announced(tab) == ""
-  click_sky(tab)
+  click_here(tab)
   wait(3s)
   expect announced(tab).starts_with("Your dive")
 }
@@ -1103,7 +1026,11 @@ fn is_inside(box: BoundingBox, screen: Screen) -> Bool {
 
 test "in a small window, the notes can be read, and the report is there once they close" {
   set_time_limit(15m)
-  tab = open_undrawn("/?birds=1000", screen: Screen { width: 640, height: 280 })
+  tab = open_marsh("/?birds=1000", Setup {
+    ..for_words,
+    screen: Screen { width: 640, height: 280 },
+  })
+
   tab.press("f")
   wait(7s)
   for (width, height) in [(u16(640), u16(280)), (568, 260), (360, 350)] {
@@ -1131,8 +1058,7 @@ test "in a small window, the notes can be read, and the report is there once the
 test "on a phone, six buttons lie below the roost, and each size can be pressed over the notes" {
   set_time_limit(15m)
   has_touch = each(true, false)
-  tab = open_on(phone, has_touch)
-  tab.set_gpu_drawing(false)
+  tab = open_marsh("/?birds=1000", Setup { ..for_words, screen: phone, has_touch })
   tab.press("f")
   for screen in [Screen { width: 320, height: 480 }, phone] {
     tab.resize(screen.width, screen.height)
@@ -1152,7 +1078,7 @@ test "on a phone, six buttons lie below the roost, and each size can be pressed 
 
 test "a dive that's still open when the size changes is dropped, and is no size's best" {
   set_time_limit(15m)
-  tab = open_undrawn("/?birds=1000")
+  tab = open_marsh("/?birds=1000", for_words)
   dive_into_flock(tab)
   tab.press("1")
   always(() => report_title(tab) == "" and tab.is_visible(aim), () => wait(3500ms))
@@ -1161,20 +1087,15 @@ test "a dive that's still open when the size changes is dropped, and is no size'
 
 test "an address that asks for too many birds, or not in plain digits, gets a full flock" {
   set_time_limit(15m)
-  tab = open_undrawn("/?birds={each("250000", "many", "2e3")}")
+  tab = open_marsh("/?birds={each("250000", "many", "2e3")}", for_words)
   expect counts_shown(tab) == [100_000, 0, 0]
 }
 
 test "a dusk that's too late opens at night, and one that's too early or no number with the sun up" {
   set_time_limit(15m)
   asked = each("7", "-1", "soon")
-  tab = open_undrawn("/?birds=1000&dusk={asked}")
-  expect story(tab)
-    == if asked == "7" {
-      "It’s too dark to hunt. Another evening is on its way."
-    } else {
-      opening_story
-    }
+  tab = open_marsh("/?birds=1000&dusk={asked}", for_words)
+  expect story(tab) == if asked == "7" { night_story } else { opening_story }
 
   expect tab.is_disabled("Skip to sunset") == (asked == "7")
 }
@@ -1186,7 +1107,7 @@ fn expect_slow_with_notes_and_no_binoculars(tab: BrowserTab) {
 
 test "slow motion, the binoculars and the notes stay as I set them, whatever begins an evening" {
   set_time_limit(15m)
-  tab = open_undrawn("/?birds=1000")
+  tab = open_marsh("/?birds=1000", for_words)
   for key in ["s", "b", "f"] { tab.press(key) }
   expect_slow_with_notes_and_no_binoculars(tab)
 
@@ -1205,7 +1126,7 @@ test "slow motion, the binoculars and the notes stay as I set them, whatever beg
 
 test "slow motion slows a dive and its report, but not a fade" {
   set_time_limit(15m)
-  tab = open_undrawn("/?birds=1000")
+  tab = open_marsh("/?birds=1000", for_words)
   tab.press("s")
   tab.click(css("canvas"))
   wait(12s)
@@ -1220,7 +1141,7 @@ test "slow motion slows a dive and its report, but not a fade" {
 
 test "twelve seconds after the pointer stops, the invitation is back and the falcon hunts again" {
   set_time_limit(15m)
-  tab = open_undrawn("/?birds=1000")
+  tab = open_marsh("/?birds=1000", for_words)
   tab.point_at(css("canvas"), 0.0, 0.0)
   wait(11500ms)
   expect not tab.is_visible(invitation)
@@ -1232,7 +1153,7 @@ test "twelve seconds after the pointer stops, the invitation is back and the fal
 
 test "the open list keeps the tools' keys to itself, and one Escape closes it and the notes" {
   set_time_limit(15m)
-  tab = open_undrawn("/?birds=1000")
+  tab = open_marsh("/?birds=1000", for_words)
   tab.click(role(:button, "Field notes"))
   tab.click("Flock size")
   for key in ["b", "s", "t", "f"] { tab.press(key) }
@@ -1250,7 +1171,7 @@ test "the open list keeps the tools' keys to itself, and one Escape closes it an
 
 test "the buttons show icons alone on a phone, words alone in a wider window, and then both" {
   set_time_limit(15m)
-  tab = open_undrawn("/?birds=1000")
+  tab = open_marsh("/?birds=1000", for_words)
   labels = Tool.all.map(tool => "{tool.label}") + ["Flock size"]
   for (width, height, has_icons, has_words) in [
     (390, 780, true, false),
