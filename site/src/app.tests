@@ -1,9 +1,11 @@
 import shading { Vec2 }
-import test_tabs { BoundingBox, BrowserTab, TestColor, becomes_true, css, open_tab, role, wait }
+import test_tabs { BrowserTab, TestColor, becomes_true, css, open_tab, role, wait }
 import ./close_up_place { place_in }
+import ./test_helpers/boxes { are_apart, bottom_of, is_inside }
+import ./test_helpers/pixels { brightness, color_at, is_sun_up, point_at, strip }
 import ./test_helpers/tabs {
   Setup, click_here, dive_into_flock, for_pixels, for_words, lose_gpu_until_it_returns, open_marsh,
-  play_for,
+  play_for, turns_out_hurried,
 }
 import ./test_helpers/words {
   aim, announced, are_notes_open, counts_shown, figures_shown, invitation, is_list_open,
@@ -12,28 +14,6 @@ import ./test_helpers/words {
 import ./test_helpers/windows { Screen, highest_perch, lowest_perch, phone }
 
 with test_tabs
-
-// The window shows 160 by 112 of the world's units, from (-80, -80).
-const pixels_per_unit = 4.0
-
-fn point_at(tab: BrowserTab, x: F64, y: F64) {
-  tab.point_at(css("canvas"), (x + 80.0) * pixels_per_unit, (y + 80.0) * pixels_per_unit)
-}
-
-// The color at a place in the world.
-fn color_at(tab: BrowserTab, x: F64, y: F64) -> TestColor {
-  tab.color_at(css("canvas"), (x + 80.0) * pixels_per_unit, (y + 80.0) * pixels_per_unit)
-}
-
-fn brightness(tab: BrowserTab, x: F64, y: F64) -> Int {
-  color = color_at(tab, x, y)
-  (color.r + color.g + color.b) / 3
-}
-
-// The brightness of `count` neighboring pixels in a row.
-fn strip(tab: BrowserTab, x: F64, y: F64, count: Size) -> List<Int> {
-  List.filled_by(count, k => brightness(tab, x + F64(k) / pixels_per_unit, y))
-}
 
 // The flock is grainy, so this averages over a few pixels.
 fn shade(tab: BrowserTab, x: F64, y: F64) -> Int { strip(tab, x - 1.0, y, 8).sum() / 8 }
@@ -158,24 +138,13 @@ test "the sun can be hurried down, and a new evening brings it back" {
   expect brightness(tab, -42.0, -13.0) > 235 and tab.is_enabled("Skip to sunset")
 }
 
-// A bird may hide part of it.
-fn is_sun_up(tab: BrowserTab) -> Bool { strip(tab, -44.0, -12.5, 18).any(level => level > 235) }
-
-// Only an evening that was hurried reaches sunset in its first eight seconds.
-fn turns_out_hurried(tab: BrowserTab) -> Bool {
-  play_for(tab, 8s)
-  is_past_sunset = tab.is_disabled("Skip to sunset")
-  expect is_sun_up(tab) != is_past_sunset
-  is_past_sunset
-}
-
 test "a skip just after N hurries the new evening" {
   set_time_limit(15m)
   tab = open_marsh("/?birds=1000&dusk=0.6", for_pixels)
   tab.press("n")
   play_for(tab, 300ms)
   tab.press("t")
-  expect turns_out_hurried(tab)
+  expect turns_out_hurried(tab, begins_in: 500ms) and not is_sun_up(tab)
 }
 
 test "the button skips to sunset during a fade, and hurries only the next evening" {
@@ -186,12 +155,12 @@ test "the button skips to sunset during a fade, and hurries only the next evenin
   play_for(tab, 300ms)
   expect tab.is_enabled("Skip to sunset")
   tab.click("Skip to sunset")
-  expect turns_out_hurried(tab)
+  expect turns_out_hurried(tab, begins_in: 500ms) and not is_sun_up(tab)
 
   // The button stays enabled as one evening gives way to the next.
   tab.press("n")
   always(() => tab.is_enabled("Skip to sunset"), () => play_for(tab, 1200ms))
-  expect not turns_out_hurried(tab)
+  expect not turns_out_hurried(tab) and is_sun_up(tab)
 }
 
 test "a second N cancels a skip in the same fade" {
@@ -205,7 +174,7 @@ test "a second N cancels a skip in the same fade" {
   // The sun is back at full strength by now only if there was just one fade.
   play_for(tab, 1100ms)
   expect is_sun_up(tab)
-  expect not turns_out_hurried(tab)
+  expect not turns_out_hurried(tab) and is_sun_up(tab)
 }
 
 // The night ends ten seconds in.
@@ -219,7 +188,7 @@ test "a skip hurries the next evening if the night is fading out, but not before
 
   tab.press("t")
   if not is_fading { play_for(tab, 2300ms) }
-  expect turns_out_hurried(tab) == is_fading
+  expect turns_out_hurried(tab, begins_in: 450ms) == is_fading and is_sun_up(tab) != is_fading
 }
 
 test "a skip after sunset doesn't hurry an evening that starts again with a new GPU" {
@@ -289,12 +258,7 @@ test "on a phone that asks for less motion, everything fits and starts slow" {
   expect tab.attribute("Slow motion", "aria-pressed") == "true"
 
   boxes = tab.bounding_boxes(css("hgroup, dl, .invitation, .toolbar"))
-  expect boxes.size == 4
-  for box in boxes {
-    expect box.x >= 0.0
-      and box.x + box.width <= 360.0
-      and boxes.count(other => other.overlaps(box)) == 1
-  }
+  expect boxes.size == 4 and are_apart(boxes) and boxes.all(box => is_inside(box, screen))
 }
 
 // How far down the window the lowest bird can roost, in pixels.
@@ -358,7 +322,7 @@ test "where the close-up is in a corner, the toolbar stays clear of it" {
 
   // The buttons still have their words in this one.
   tab.resize(800, 600)
-  expect tab.texts(css(".toolbar button")) == Tool.all.map(tool => "{tool.label}") + ["Flock size"]
+  expect tab.texts(css(".toolbar button")) == button_labels
 }
 
 fn points_across(left: F64, width: F64, y: F64) -> List<(F64, F64)> {
@@ -430,17 +394,20 @@ test "in windows of any shape, the close-up is clear of the captions, even of th
   }
 }
 
+const button_labels = Tool.all.map(tool => "{tool.label}") + ["Flock size"]
+
+fn shows_icon(tab: BrowserTab, label: Str) -> Bool {
+  tab.is_visible(css("button[aria-label='{label}'] svg"))
+}
+
 test "around the width of a phone held sideways, each button shows an icon or words" {
   set_time_limit(30m)
   tab = open_marsh("/?birds=1000", Setup { ..for_words, screen: phone, has_touch: true })
-  labels = Tool.all.map(tool => "{tool.label}") + ["Flock size"]
   for width in 730..=775 {
     for height in [280, 360, 500, 1133] {
       tab.resize(width, height)
       words = tab.texts(css(".toolbar button"))
-      for k, label in labels {
-        expect words[k] == label or tab.is_visible(css("button[aria-label='{label}'] svg"))
-      }
+      for k, label in button_labels { expect words[k] == label or shows_icon(tab, label) }
     }
   }
 }
@@ -624,14 +591,6 @@ test "a new evening drops the report and any dive that's still open, and counts 
   expect report_title(tab).starts_with("Dive 1 yours")
 }
 
-// A hurried sun that's up takes 4⅛ seconds to set, so a fade and a second evening would be too
-// slow.
-fn is_sun_hurried_down(tab: BrowserTab) -> Bool {
-  always(() => tab.is_enabled("Skip to sunset"), () => wait(3900ms))
-  wait(500ms)
-  tab.is_disabled("Skip to sunset")
-}
-
 test "a skip doesn't outlast an evening that's lost with the GPU, and the next can have its own" {
   set_time_limit(30m)
   tab = open_marsh("/?birds=1000", for_words)
@@ -657,7 +616,7 @@ test "a size that's chosen just before the GPU goes, or while it's away, begins 
   wait(if is_chosen_first { 2s } else { 1600ms })
   expect story(tab) == opening_story and counts_shown(tab) == [2000, 0, 0]
   tab.press("t")
-  expect is_sun_hurried_down(tab)
+  expect turns_out_hurried(tab)
 }
 
 test "a skip in a fade that the GPU's loss cuts short hurries the new evening, and no other" {
@@ -667,11 +626,11 @@ test "a skip in a fade that the GPU's loss cuts short hurries the new evening, a
   tab.press("t")
   wait(400ms)
   lose_gpu_until_it_returns(tab)
-  expect story(tab) == opening_story and is_sun_hurried_down(tab)
+  expect story(tab) == opening_story and turns_out_hurried(tab)
 
-  wait(14s)
+  wait(10400ms)
   lose_gpu_until_it_returns(tab)
-  expect not is_sun_hurried_down(tab)
+  expect not turns_out_hurried(tab)
 }
 
 test "while the GPU is away, a skip counts only for a new evening that I've asked for" {
@@ -682,7 +641,7 @@ test "while the GPU is away, a skip counts only for a new evening that I've aske
   if asks_for_evening { tab.press("n") }
   tab.press("t")
   wait(2s)
-  expect is_sun_hurried_down(tab) == asks_for_evening
+  expect turns_out_hurried(tab) == asks_for_evening
 }
 
 test "once a new evening has begun, a loss of the GPU goes back to the address's dusk" {
@@ -729,7 +688,7 @@ test "the notes follow the evening while they're open" {
   expect tab.texts(css("th")) == ["Dive", "Saw it", "Warned", "Unmoved", "Longest chain", "Put up"]
 
   boxes = tab.bounding_boxes(css(".report, .field-notes, .invitation, .toolbar"))
-  expect boxes.size == 4 and boxes.all(box => boxes.count(other => other.overlaps(box)) == 1)
+  expect boxes.size == 4 and are_apart(boxes)
 
   figures = tab.texts(css(".report dd"))
   expect tab.texts(css("td")) == ["Dive 1 the falcon’s own"] + figures
@@ -760,35 +719,37 @@ test "the notes keep only the visit's best when an evening begins, and nothing a
   expect summary(tab) == ["None yet", "None yet with 1,000 birds", "1,000 birds"]
 }
 
-fn bottom_of(box: BoundingBox) -> F64 { box.y + box.height }
-
 // Nothing that lies over the picture sticks out of the window, or covers another part or the roost.
 fn expect_tidy_above_roost(tab: BrowserTab, screen: Screen) {
   tab.resize(screen.width, screen.height)
   boxes = tab.bounding_boxes(css("hgroup, .captions dl, .report, .field-notes, .toolbar button"))
   expect boxes.size == if are_notes_open(tab) { 10 } else { 9 }
-  for box in boxes {
-    expect box.x >= 0.0 and box.x + box.width <= F64(screen.width)
-    expect bottom_of(box) <= F64(screen.height) and boxes.count(other => other.overlaps(box)) == 1
-  }
-
+  expect are_apart(boxes) and boxes.all(box => is_inside(box, screen))
   for box in tab.bounding_boxes(css(".report, .field-notes")) {
     expect bottom_of(box) < F64(screen.pixel_of(highest_perch()).y)
   }
 }
 
-fn expect_every_report_in_reach(tab: BrowserTab) {
+// The rows of the notes that show whole, below the headings.
+fn rows_in_view(tab: BrowserTab) -> List<Int> {
   panel = tab.bounding_box(css(".field-notes"))
+  top = max(panel.y, bottom_of(tab.bounding_box(css("th:first-child"))))
+
+  var in_view = List<Int>()
+  for k, row in tab.bounding_boxes(css("tbody tr")) {
+    if row.y >= top - 1.0 and bottom_of(row) <= bottom_of(panel) { in_view.push(k) }
+  }
+
+  in_view
+}
+
+fn expect_every_report_in_reach(tab: BrowserTab) {
   expect not tab.overflows_horizontally(css(".field-notes"))
   tab.scroll_by(css(".field-notes"), 0.0, -5000.0)
 
   var reached = Set<Int>()
   for _ in 0..30 {
-    top = max(panel.y, bottom_of(tab.bounding_box(css("th:first-child"))))
-    for k, row in tab.bounding_boxes(css("tbody tr")) {
-      if row.y >= top - 1.0 and bottom_of(row) <= bottom_of(panel) { _ = reached.add(k) }
-    }
-
+    for row in rows_in_view(tab) { _ = reached.add(row) }
     tab.scroll_by(css(".field-notes"), 0.0, 40.0)
   }
 
@@ -1017,13 +978,6 @@ test "a double click on a size, a held Space on one, or a press outside the list
   expect announced(tab).starts_with("Your dive")
 }
 
-fn is_inside(box: BoundingBox, screen: Screen) -> Bool {
-  box.x >= 0.0
-    and box.x + box.width <= F64(screen.width)
-    and box.y >= 0.0
-    and bottom_of(box) <= F64(screen.height)
-}
-
 test "in a small window, the notes can be read, and the report is there once they close" {
   set_time_limit(15m)
   tab = open_marsh("/?birds=1000", Setup {
@@ -1040,10 +994,8 @@ test "in a small window, the notes can be read, and the report is there once the
     expect not panel.overlaps(tab.bounding_box(css(".toolbar")))
 
     tab.scroll_by(css(".field-notes"), 0.0, 5000.0)
-    row = tab.bounding_box(css("tbody tr"))
     expect tab.texts(css("td:first-child")) == ["Dive 1 the falcon’s own"]
-    expect row.y >= max(panel.y, bottom_of(tab.bounding_box(css("th:first-child")))) - 1.0
-    expect bottom_of(row) <= bottom_of(panel)
+    expect rows_in_view(tab) == [0]
 
     tab.press("f")
     expect tab.is_visible(css(".report")) and report_title(tab) == "Dive 1 the falcon’s own"
@@ -1172,7 +1124,6 @@ test "the open list keeps the tools' keys to itself, and one Escape closes it an
 test "the buttons show icons alone on a phone, words alone in a wider window, and then both" {
   set_time_limit(15m)
   tab = open_marsh("/?birds=1000", for_words)
-  labels = Tool.all.map(tool => "{tool.label}") + ["Flock size"]
   for (width, height, has_icons, has_words) in [
     (390, 780, true, false),
     (740, 360, true, false),
@@ -1181,9 +1132,9 @@ test "the buttons show icons alone on a phone, words alone in a wider window, an
   ] {
     tab.resize(width, height)
     words = tab.texts(css(".toolbar button"))
-    for k, label in labels {
+    for k, label in button_labels {
       expect words[k] == if has_words { label } else { "" }
-      expect tab.is_visible(css("button[aria-label='{label}'] svg")) == has_icons
+      expect shows_icon(tab, label) == has_icons
     }
   }
 }

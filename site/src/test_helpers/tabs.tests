@@ -60,3 +60,15 @@ pub fn lose_gpu_until_it_returns(tab: BrowserTab) {
   tab.lose_gpu(missing_for: 1s)
   wait(2s)
 }
+
+// Watches the first eight seconds of an evening. A hurried sun takes 4⅛ seconds to set, so it would
+// be too late if a fade and a second evening came first.
+pub fn turns_out_hurried(tab: BrowserTab, begins_in: Duration = 0s) -> Bool {
+  tab.set_gpu_drawing(false)
+  always(() => tab.is_enabled("Skip to sunset"), () => wait(begins_in + 3900ms))
+  wait(500ms)
+
+  has_set = tab.is_disabled("Skip to sunset")
+  always(() => tab.is_disabled("Skip to sunset") == has_set, () => wait(3600ms))
+  has_set
+}
