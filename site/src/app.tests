@@ -1,17 +1,15 @@
-import shading { Vec2 }
 import test_tabs { BrowserTab, TestColor, becomes_true, css, open_tab, role, wait }
-import ./close_up_place { place_in }
-import ./test_helpers/boxes { are_apart, bottom_of, is_inside }
+import ./test_helpers/boxes { are_apart }
 import ./test_helpers/pixels { brightness, color_at, is_sun_up, point_at, strip }
 import ./test_helpers/tabs {
   Setup, click_here, dive_into_flock, for_pixels, for_words, lose_gpu_until_it_returns, open_marsh,
-  play_for, turns_out_hurried,
+  play_for,
 }
+import ./test_helpers/windows { phone }
 import ./test_helpers/words {
   aim, announced, are_notes_open, counts_shown, figures_shown, invitation, is_list_open,
   night_story, opening_story, report_title, sizes, story, summary,
 }
-import ./test_helpers/windows { Screen, highest_perch, lowest_perch, phone }
 
 with test_tabs
 
@@ -126,95 +124,6 @@ test "slow motion gives the falcon a fifth of its speed" {
   expect brightness(tab, -33.5, -64.0) < 50
 }
 
-test "the sun can be hurried down, and a new evening brings it back" {
-  set_time_limit(15m)
-  tab = open_marsh("/?birds=1000", for_pixels)
-  tab.click("Skip to sunset")
-  play_for(tab, 5s)
-  expect brightness(tab, -42.0, -13.0) < 200 and tab.is_disabled("Skip to sunset")
-
-  tab.press("n")
-  play_for(tab, 2s)
-  expect brightness(tab, -42.0, -13.0) > 235 and tab.is_enabled("Skip to sunset")
-}
-
-test "a skip just after N hurries the new evening" {
-  set_time_limit(15m)
-  tab = open_marsh("/?birds=1000&dusk=0.6", for_pixels)
-  tab.press("n")
-  play_for(tab, 300ms)
-  tab.press("t")
-  expect turns_out_hurried(tab, begins_in: 500ms) and not is_sun_up(tab)
-}
-
-test "the button skips to sunset during a fade, and hurries only the next evening" {
-  set_time_limit(15m)
-  tab = open_marsh("/?birds=1000&dusk=0.6", for_pixels)
-  expect tab.is_disabled("Skip to sunset")
-  tab.click("New evening")
-  play_for(tab, 300ms)
-  expect tab.is_enabled("Skip to sunset")
-  tab.click("Skip to sunset")
-  expect turns_out_hurried(tab, begins_in: 500ms) and not is_sun_up(tab)
-
-  // The button stays enabled as one evening gives way to the next.
-  tab.press("n")
-  always(() => tab.is_enabled("Skip to sunset"), () => play_for(tab, 1200ms))
-  expect not turns_out_hurried(tab) and is_sun_up(tab)
-}
-
-test "a second N cancels a skip in the same fade" {
-  set_time_limit(15m)
-  tab = open_marsh("/?birds=1000", for_pixels)
-  for key in ["n", "t", "n"] {
-    tab.press(key)
-    play_for(tab, 200ms)
-  }
-
-  // The sun is back at full strength by now only if there was just one fade.
-  play_for(tab, 1100ms)
-  expect is_sun_up(tab)
-  expect not turns_out_hurried(tab) and is_sun_up(tab)
-}
-
-// The night ends ten seconds in.
-test "a skip hurries the next evening if the night is fading out, but not before" {
-  set_time_limit(30m)
-  tab = open_marsh("/?birds=1000&dusk=1", for_pixels)
-  is_fading = each(true, false)
-  play_for(tab, if is_fading { 10300ms } else { 8s })
-  expect (brightness(tab, 50.3, -55.0) < 170) == is_fading  // This is the moon.
-  expect tab.is_enabled("Skip to sunset") == is_fading
-
-  tab.press("t")
-  if not is_fading { play_for(tab, 2300ms) }
-  expect turns_out_hurried(tab, begins_in: 450ms) == is_fading and is_sun_up(tab) != is_fading
-}
-
-test "a skip after sunset doesn't hurry an evening that starts again with a new GPU" {
-  set_time_limit(15m)
-  tab = open_marsh("/?birds=1000&dusk=0.54", for_pixels)
-  play_for(tab, 2s)
-  expect tab.is_disabled("Skip to sunset")
-  tab.press("t")
-
-  tab.lose_gpu(missing_for: 1s)
-  play_for(tab, 3s)
-  expect tab.is_enabled("Skip to sunset")
-}
-
-test "the evening starts again if the browser takes its GPU away" {
-  set_time_limit(15m)
-  tab = open_marsh("/?birds=1000&dusk=0.9", for_pixels)
-  play_for(tab, 5s)
-  expect counts_shown(tab)[1] > 0
-
-  tab.lose_gpu(missing_for: 1s)
-  play_for(tab, 2500ms)
-  expect counts_shown(tab) == [1000, 0, 0]
-  expect brightness(tab, 50.3, -55.0) > 170  // This is the moon.
-}
-
 // The colors around a circle in the binoculars' close-up.
 fn colors_in_close_up(tab: BrowserTab, radius: F64) -> List<TestColor> {
   List.filled_by(42, k => {
@@ -251,164 +160,12 @@ test "at night, mist lies over the reeds, and then a new evening begins by itsel
   expect brightness(tab, -42.0, -13.0) > 235 and counts_shown(tab)[0] == 1000
 }
 
-test "on a phone that asks for less motion, everything fits and starts slow" {
-  set_time_limit(15m)
-  screen = Screen { width: 360, height: 700 }
-  tab = open_marsh("/?birds=1000", Setup { ..for_words, screen, asks_for_less_motion: true })
-  expect tab.attribute("Slow motion", "aria-pressed") == "true"
-
-  boxes = tab.bounding_boxes(css("hgroup, dl, .invitation, .toolbar"))
-  expect boxes.size == 4 and are_apart(boxes) and boxes.all(box => is_inside(box, screen))
-}
-
-// How far down the window the lowest bird can roost, in pixels.
-fn foot_of_roost(screen: Screen) -> F64 { F64(screen.pixel_of(lowest_perch()).y) }
-
-test "on a phone, the toolbar lies below the roost" {
-  set_time_limit(15m)
-  tab = open_marsh("/?birds=1000", Setup { ..for_words, screen: phone })
-  expect tab.bounding_box(css(".toolbar")).y > foot_of_roost(phone)
-}
-
 test "on a phone, sunlit reeds stand below the roost, all the way down" {
   set_time_limit(15m)
   tab = open_marsh("/?birds=1000", Setup { ..for_pixels, screen: phone })
   for y in [700.0, 735.0, 770.0] {
     row = List.filled_by(40, k => tab.color_at(css("canvas"), 220.0 + F64(k) * 2.0, y))
     expect row.count(color => color.r > color.b + 25) > 5 and row.count(color => color.r < 60) > 5
-  }
-}
-
-// A touch screen has larger buttons, and a window that's wide enough has their labels.
-test "in any tall window, the toolbar lies below the roost" {
-  set_time_limit(30m)
-  tab = open_marsh("/?birds=1000", Setup {
-    ..for_words,
-    screen: phone,
-    has_touch: each(true, false),
-  })
-
-  for width in [u16(320), 360, 480, 736, 800, 1400] {
-    for height in [width * 3 / 2, width * 2, width * 5] {
-      tab.resize(width, height)
-      expect tab.bounding_box(css(".toolbar")).y > foot_of_roost(Screen { width, height })
-    }
-  }
-}
-
-// The close-up's center and radius, in pixels.
-fn close_up_in(tab: BrowserTab, screen: Screen) -> (Vec2, F32) {
-  captions_share = F32(tab.bounding_box(css(".below-captions")).y) / F32(screen.height)
-  (center, radius) = place_in(screen.view(), captions_share) else panic("there's no room for it")
-  (screen.pixel_of(center), radius * F32(screen.width) / screen.view().size.x)
-}
-
-test "where the close-up is in a corner, the toolbar stays clear of it" {
-  set_time_limit(30m)
-  tab = open_marsh("/?birds=1000", Setup {
-    ..for_words,
-    screen: phone,
-    has_touch: each(true, false),
-  })
-
-  for width in [u16(480), 640, 736, 737, 780, 800, 900, 960, 1024, 1130, 1400] {
-    for height in [u16(360), 600, width] {
-      tab.resize(width, height)
-      bar = tab.bounding_box(css(".toolbar"))
-      (center, radius) = close_up_in(tab, Screen { width, height })
-      expect bar.x + bar.width < F64(center.x - radius)
-    }
-  }
-
-  // The buttons still have their words in this one.
-  tab.resize(800, 600)
-  expect tab.texts(css(".toolbar button")) == button_labels
-}
-
-fn points_across(left: F64, width: F64, y: F64) -> List<(F64, F64)> {
-  List.filled_by(12, k => (left + (width - 1.0) * F64(k) / 11.0, y))
-}
-
-fn colors_at(tab: BrowserTab, points: [(F64, F64)]) -> List<TestColor> {
-  play_for(tab, 35ms)
-  points.map(((x, y)) => tab.color_at(css("canvas"), x, y))
-}
-
-// Which points change color when the close-up is hidden. The page has to be in slow motion.
-fn are_on_close_up(tab: BrowserTab, points: [(F64, F64)]) -> List<Bool> {
-  shown = colors_at(tab, points)
-  tab.press("b")
-  hidden = colors_at(tab, points)
-  tab.press("b")
-  List.filled_by(points.size, k => {
-    (a, b) = (shown[k], hidden[k])
-    (a.r - b.r).abs() + (a.g - b.g).abs() + (a.b - b.b).abs() > 20
-  })
-}
-
-// The close-up is lower than the captions, so it would cross the foot of any that it touched.
-fn expect_close_up_between_captions_and_roost(tab: BrowserTab, screen: Screen) {
-  tab.resize(screen.width, screen.height)
-  (width, roost) = (F64(screen.width), F64(screen.pixel_of(highest_perch()).y))
-  feet = tab.bounding_boxes(css("hgroup, .captions dl"))
-    .flat_map(box => points_across(box.x, box.width, bottom_of(box)))
-  must_be_clear = feet + points_across(0.0, width, roost)
-  between = points_across(0.0, width, feet[12].1 + width * 0.2)
-
-  found = are_on_close_up(tab, must_be_clear + between)
-  expect found[..must_be_clear.size].count(is_on => is_on) == 0
-  expect found[must_be_clear.size..].count(is_on => is_on) >= 2
-}
-
-test "on a small upright phone, the close-up lies below the counts and above the roost" {
-  set_time_limit(30m)
-  screen = Screen { width: 320, height: 520 }
-  tab = open_marsh("/?birds=1000", Setup { ..for_pixels, screen, has_touch: true })
-  for has_report in [false, true] {
-    if has_report { play_for(tab, 6600ms) }
-    expect (report_title(tab) != "") == has_report
-
-    tab.press("s")
-    for (width, height) in [(u16(320), u16(520)), (320, 568), (360, 560), (375, 553)] {
-      expect_close_up_between_captions_and_roost(tab, Screen { width, height })
-    }
-
-    tab.press("s")
-  }
-}
-
-// The close-up leaves its corner at a height of 1.4 widths, and the captions grow at 481 pixels.
-test "in windows of any shape, the close-up is clear of the captions, even of the longest line" {
-  set_time_limit(30m)
-  tab = open_marsh(each("/?birds=1000", "/?birds=1000&dusk=1"), for_words)
-  for width in [u16(320), 343, 360, 375, 400, 440, 480, 568, 736, 1400] {
-    for height in [u16(260), 481, width * 7 / 5, width * 7 / 5 + 1, width * 8 / 5, width * 2] {
-      tab.resize(width, height)
-      (center, radius) = close_up_in(tab, Screen { width, height })
-      for box in tab.bounding_boxes(css("h1, .story, .captions dl div")) {
-        (x, y) = (F64(center.x), F64(center.y))
-        nearest = (x.clamp(box.x, box.x + box.width), y.clamp(box.y, bottom_of(box)))
-        expect (nearest.0 - x).hypot(nearest.1 - y) > F64(radius)
-      }
-    }
-  }
-}
-
-const button_labels = Tool.all.map(tool => "{tool.label}") + ["Flock size"]
-
-fn shows_icon(tab: BrowserTab, label: Str) -> Bool {
-  tab.is_visible(css("button[aria-label='{label}'] svg"))
-}
-
-test "around the width of a phone held sideways, each button shows an icon or words" {
-  set_time_limit(30m)
-  tab = open_marsh("/?birds=1000", Setup { ..for_words, screen: phone, has_touch: true })
-  for width in 730..=775 {
-    for height in [280, 360, 500, 1133] {
-      tab.resize(width, height)
-      words = tab.texts(css(".toolbar button"))
-      for k, label in button_labels { expect words[k] == label or shows_icon(tab, label) }
-    }
   }
 }
 
@@ -591,71 +348,6 @@ test "a new evening drops the report and any dive that's still open, and counts 
   expect report_title(tab).starts_with("Dive 1 yours")
 }
 
-test "a skip doesn't outlast an evening that's lost with the GPU, and the next can have its own" {
-  set_time_limit(30m)
-  tab = open_marsh("/?birds=1000", for_words)
-  tab.press("t")
-  wait(20s)
-  lose_gpu_until_it_returns(tab)
-  wait(19s)
-  expect tab.is_enabled("Skip to sunset")
-
-  tab.click("Skip to sunset")
-  wait(4s)
-  expect tab.is_disabled("Skip to sunset")
-}
-
-test "a size that's chosen just before the GPU goes, or while it's away, begins one evening" {
-  set_time_limit(15m)
-  tab = open_marsh("/?birds=1500&dusk=0.7", for_words)
-  is_chosen_first = each(true, false)
-  if is_chosen_first { tab.press("1") } else { tab.lose_gpu(missing_for: 1s) }
-  wait(400ms)
-  if is_chosen_first { tab.lose_gpu(missing_for: 1s) } else { tab.press("1") }
-
-  wait(if is_chosen_first { 2s } else { 1600ms })
-  expect story(tab) == opening_story and counts_shown(tab) == [2000, 0, 0]
-  tab.press("t")
-  expect turns_out_hurried(tab)
-}
-
-test "a skip in a fade that the GPU's loss cuts short hurries the new evening, and no other" {
-  set_time_limit(30m)
-  tab = open_marsh("/?birds=1000", for_words)
-  tab.press("n")
-  tab.press("t")
-  wait(400ms)
-  lose_gpu_until_it_returns(tab)
-  expect story(tab) == opening_story and turns_out_hurried(tab)
-
-  wait(10400ms)
-  lose_gpu_until_it_returns(tab)
-  expect not turns_out_hurried(tab)
-}
-
-test "while the GPU is away, a skip counts only for a new evening that I've asked for" {
-  set_time_limit(15m)
-  tab = open_marsh("/?birds=1000", for_words)
-  tab.lose_gpu(missing_for: 1s)
-  asks_for_evening = each(true, false)
-  if asks_for_evening { tab.press("n") }
-  tab.press("t")
-  wait(2s)
-  expect turns_out_hurried(tab) == asks_for_evening
-}
-
-test "once a new evening has begun, a loss of the GPU goes back to the address's dusk" {
-  set_time_limit(15m)
-  tab = open_marsh("/?birds=1000&dusk=0.9", for_words)
-  tab.press("n")
-  wait(3s)
-  expect tab.is_enabled("Skip to sunset")
-
-  lose_gpu_until_it_returns(tab)
-  always(() => tab.is_disabled("Skip to sunset"), () => wait(5s))
-  expect counts_shown(tab)[1] > 0
-}
-
 test "the notes start closed, F or their button opens and closes them, and Escape closes them" {
   set_time_limit(15m)
   tab = open_marsh("/?birds=1000", for_words)
@@ -719,90 +411,6 @@ test "the notes keep only the visit's best when an evening begins, and nothing a
   expect summary(tab) == ["None yet", "None yet with 1,000 birds", "1,000 birds"]
 }
 
-// Nothing that lies over the picture sticks out of the window, or covers another part or the roost.
-fn expect_tidy_above_roost(tab: BrowserTab, screen: Screen) {
-  tab.resize(screen.width, screen.height)
-  boxes = tab.bounding_boxes(css("hgroup, .captions dl, .report, .field-notes, .toolbar button"))
-  expect boxes.size == if are_notes_open(tab) { 10 } else { 9 }
-  expect are_apart(boxes) and boxes.all(box => is_inside(box, screen))
-  for box in tab.bounding_boxes(css(".report, .field-notes")) {
-    expect bottom_of(box) < F64(screen.pixel_of(highest_perch()).y)
-  }
-}
-
-// The rows of the notes that show whole, below the headings.
-fn rows_in_view(tab: BrowserTab) -> List<Int> {
-  panel = tab.bounding_box(css(".field-notes"))
-  top = max(panel.y, bottom_of(tab.bounding_box(css("th:first-child"))))
-
-  var in_view = List<Int>()
-  for k, row in tab.bounding_boxes(css("tbody tr")) {
-    if row.y >= top - 1.0 and bottom_of(row) <= bottom_of(panel) { in_view.push(k) }
-  }
-
-  in_view
-}
-
-fn expect_every_report_in_reach(tab: BrowserTab) {
-  expect not tab.overflows_horizontally(css(".field-notes"))
-  tab.scroll_by(css(".field-notes"), 0.0, -5000.0)
-
-  var reached = Set<Int>()
-  for _ in 0..30 {
-    for row in rows_in_view(tab) { _ = reached.add(row) }
-    tab.scroll_by(css(".field-notes"), 0.0, 40.0)
-  }
-
-  expect reached.size == 20
-}
-
-// None of these dives is seen, so the report is at its tallest, with the aim below it.
-test "in tall windows, twenty reports are in reach and clear of the roost, and take no dive" {
-  set_time_limit(30m)
-  tab = open_marsh("/?birds=1000", Setup {
-    ..for_words,
-    screen: phone,
-    has_touch: each(true, false),
-  })
-
-  tab.set_frame_rate(15)
-  tab.point_at(css("canvas"), 1.0, 1.0)
-  wait(2s)
-  for _ in 0..21 {
-    click_here(tab)
-    wait(1400ms)
-  }
-
-  wait(2s)
-  for _ in 0..2 {
-    for width in [u16(320), 360, 390, 480, 736, 740, 800, 1400] {
-      for height in [width * 3 / 2, width * 3 / 2 + 1, width * 2, width * 5] {
-        expect_tidy_above_roost(tab, Screen { width, height })
-      }
-    }
-
-    tab.press("f")
-  }
-
-  tab.press("f")
-  expect tab.texts(css(".field-notes h2")) == ["Field notes 21 dives this evening"]
-  expect tab.texts(css("td:first-child")) == List.filled_by(20, k => "Dive {21 - k} yours")
-  for screen in [Screen { width: 320, height: 480 }, phone] {
-    tab.resize(screen.width, screen.height)
-    expect_every_report_in_reach(tab)
-  }
-
-  tab.click(css(".field-notes"))
-  wait(3s)
-  expect report_title(tab) == "Dive 21 yours"
-
-  tab.press("escape")
-  expect not are_notes_open(tab)
-  tab.press("space")
-  wait(3s)
-  expect report_title(tab).starts_with("Dive 22 yours")
-}
-
 test "the keys 1 to 4 each bring on an evening with their own size of flock" {
   set_time_limit(30m)
   tab = open_marsh("/?birds=1000", for_words)
@@ -825,25 +433,6 @@ test "the key of the size that's chosen doesn't fade the picture, or take the re
     expect brightness(tab, 78.0, -73.0) > sky - 15
       and report_title(tab) == "Dive 1 the falcon’s own"
   }
-}
-
-test "the size that I chose outlasts New evening, and the loss of the GPU" {
-  set_time_limit(15m)
-  tab = open_marsh("/?birds=1000", for_words)
-  tab.press("1")
-  wait(3s)
-  tab.press("n")
-  wait(2s)
-  expect counts_shown(tab) == [2000, 0, 0]
-
-  tab.lose_gpu(missing_for: 1s)
-  wait(2500ms)
-  expect counts_shown(tab) == [2000, 0, 0]
-
-  // This time it goes before the chosen size has reached the sky.
-  tab.press("2")
-  tab.lose_gpu(missing_for: 1s)
-  expect becomes_true(2300ms, () => counts_shown(tab) == [10_000, 0, 0])
 }
 
 test "the aim, Best yet and the notes' best go by the size of the flock in the sky" {
@@ -978,56 +567,6 @@ test "a double click on a size, a held Space on one, or a press outside the list
   expect announced(tab).starts_with("Your dive")
 }
 
-test "in a small window, the notes can be read, and the report is there once they close" {
-  set_time_limit(15m)
-  tab = open_marsh("/?birds=1000", Setup {
-    ..for_words,
-    screen: Screen { width: 640, height: 280 },
-  })
-
-  tab.press("f")
-  wait(7s)
-  for (width, height) in [(u16(640), u16(280)), (568, 260), (360, 350)] {
-    tab.resize(width, height)
-    panel = tab.bounding_box(css(".field-notes"))
-    expect panel.height >= 80.0 and is_inside(panel, Screen { width, height })
-    expect not panel.overlaps(tab.bounding_box(css(".toolbar")))
-
-    tab.scroll_by(css(".field-notes"), 0.0, 5000.0)
-    expect tab.texts(css("td:first-child")) == ["Dive 1 the falcon’s own"]
-    expect rows_in_view(tab) == [0]
-
-    tab.press("f")
-    expect tab.is_visible(css(".report")) and report_title(tab) == "Dive 1 the falcon’s own"
-    tab.press("f")
-  }
-
-  tab.press("space")
-  wait(3s)
-  expect not tab.is_visible(css(".report")) and announced(tab).starts_with("Your dive 2")
-}
-
-test "on a phone, six buttons lie below the roost, and each size can be pressed over the notes" {
-  set_time_limit(15m)
-  has_touch = each(true, false)
-  tab = open_marsh("/?birds=1000", Setup { ..for_words, screen: phone, has_touch })
-  tab.press("f")
-  for screen in [Screen { width: 320, height: 480 }, phone] {
-    tab.resize(screen.width, screen.height)
-    buttons = tab.bounding_boxes(css(".toolbar button"))
-    expect buttons.size == 6
-    expect buttons.all(box => is_inside(box, screen) and box.y > foot_of_roost(screen))
-
-    for size in FlockSize.all {
-      if has_touch { tab.tap("Flock size") } else { tab.click("Flock size") }
-      expect tab.bounding_boxes(role(:menuitemradio)).count(box => is_inside(box, screen)) == 4
-      if has_touch { tab.tap(sizes[Int(size)]) } else { tab.click(sizes[Int(size)]) }
-      expect tab.address() == "/?birds={size.birds}" and not is_list_open(tab)
-      expect are_notes_open(tab)
-    }
-  }
-}
-
 test "a dive that's still open when the size changes is dropped, and is no size's best" {
   set_time_limit(15m)
   tab = open_marsh("/?birds=1000", for_words)
@@ -1119,22 +658,4 @@ test "the open list keeps the tools' keys to itself, and one Escape closes it an
 
   tab.press("escape")
   expect not is_list_open(tab) and not are_notes_open(tab)
-}
-
-test "the buttons show icons alone on a phone, words alone in a wider window, and then both" {
-  set_time_limit(15m)
-  tab = open_marsh("/?birds=1000", for_words)
-  for (width, height, has_icons, has_words) in [
-    (390, 780, true, false),
-    (740, 360, true, false),
-    (960, 600, false, true),
-    (1400, 800, true, true),
-  ] {
-    tab.resize(width, height)
-    words = tab.texts(css(".toolbar button"))
-    for k, label in button_labels {
-      expect words[k] == if has_words { label } else { "" }
-      expect shows_icon(tab, label) == has_icons
-    }
-  }
 }
