@@ -15,36 +15,37 @@ import ./dive_log { Pending }
 import ./flock { BirdCount }
 import ./frame_clock { FrameClock }
 import ./picture
-import ./playback { Choices, Playback }
+import ./playback { Playback }
 import ./readout { Readout }
 import ./reports { FieldNotes, LatestReport }
+import ./schedule { Schedule }
 import ./toolbar { FlockSize, Tool, Toolbar }
 import ./world { World }
 
+type GpuState = awaited | ready | missing
+
 var canvas: HTMLCanvasElement? = none
-var has_gpu: Bool? = none
-var has_lost_a_gpu = false
+var gpu_state = GpuState.awaited
 var input = Controls()
 var readout = Readout(address.opening_bird_count(), address.opening_dusk())
-var shows_notes = false
+var schedule = Schedule(address.opening_bird_count())
 
-var choices = Choices {
-  bird_count: address.opening_bird_count(),
-  is_slow: Window.matches_media("(prefers-reduced-motion: reduce)"),
-}
+// These stay as the viewer set them, from one evening to the next.
+var has_binoculars = true
+var is_slow = Window.matches_media("(prefers-reduced-motion: reduce)")
+var shows_notes = false
 
 // The counts and the notes are always of the same flock.
 tested claim @readout.counts.flying + @readout.counts.roosting == @readout.field_notes.bird_count
 
-live can_hurry = @readout.is_before_sunset or @choices.is_fading_out
-
 // A browser may take its GPU away, as after a long sleep, and then have none for a while.
 task find_gpu {
   loop {
-    @has_gpu = await gpu.start()
-    if @has_gpu == true {
+    @gpu_state = if await gpu.start() { :ready } else { :missing }
+    if @gpu_state is :ready {
       await gpu.lost()
-      (@has_gpu, @has_lost_a_gpu) = (none, true)
+      @gpu_state = :awaited
+      @schedule.lose_gpu()
     }
 
     await sleep(2s)
@@ -60,9 +61,9 @@ task let_go_on_leaving {
 }
 
 task play {
-  run while @has_gpu == true and @canvas is some(canvas)
+  run while @gpu_state is :ready and @canvas is some(canvas)
 
-  var playback = Playback.on_new_gpu(edit @choices, address.opening_dusk(), @has_lost_a_gpu)
+  var playback = Playback.on_new_gpu(edit @schedule, address.opening_dusk())
   show_new_evening(playback.evening)
   var clock = FrameClock(await Window.next_frame())
   loop {
@@ -72,7 +73,7 @@ task play {
     seconds = clock.tick(await Window.next_frame())
     view = fit_to_window(canvas)
     move_on(edit playback, seconds, view)
-    picture.draw(canvas, playback, view, @choices.has_binoculars, captions_share(canvas))
+    picture.draw(canvas, playback, view, @has_binoculars, captions_share(canvas))
     if clock.take_turn_to_count() {
       evening = playback.evening
       read_counts(Tally(evening.starlings), evening.dusk, evening.bird_count)
@@ -91,11 +92,11 @@ fn move_on(edit playback: Playback, seconds: F64, view: Camera2d) {
   proved require playback.evening.is_sound()
   claim playback.evening.is_sound()
 
-  if playback.fade(seconds, edit @choices, @readout.counts.flying) {
+  if playback.change_evenings(seconds, edit @schedule, @readout.counts.flying) {
     show_new_evening(playback.evening)
   }
 
-  playback.advance(seconds, @choices, edit @input, view)
+  playback.advance(seconds, @schedule, @is_slow, edit @input, view)
   for pending in playback.take_reports() { read_report(pending, playback.evening.bird_count) }
   @readout.follow_sun(playback.evening.dusk)
 }
@@ -140,18 +141,16 @@ fn follow(event: PointerEvent) {
 
 fn use_tool(tool: Tool) {
   match tool {
-    :binoculars => @choices.has_binoculars = not @choices.has_binoculars
-    :slow_motion => @choices.is_slow = not @choices.is_slow
-    :sunset => if @can_hurry { @choices.skips_to_sunset = true }
-    :new_evening => @choices.ask_for_new_evening()
+    :binoculars => @has_binoculars = not @has_binoculars
+    :slow_motion => @is_slow = not @is_slow
+    :sunset => @schedule.skip_to_sunset(@readout.is_before_sunset)
+    :new_evening => @schedule.ask_for_new_evening()
     :field_notes => @shows_notes = not @shows_notes
   }
 }
 
-fn choose_size(size: FlockSize) {
-  if size.birds == @choices.bird_count { return }
-  @choices.choose_size(size.birds)
-  address.write_bird_count(size.birds)
+fn use_size(size: FlockSize) {
+  if @schedule.choose_size(size.birds) { address.write_bird_count(size.birds) }
 }
 
 view Page() {
@@ -166,7 +165,7 @@ view Page() {
       }
 
       if @listener.press(event, toolbar.size_commands()) is some(size) and not event.repeat {
-        choose_size(size)
+        use_size(size)
       }
     }
     on.keyup={
@@ -192,7 +191,7 @@ view Page() {
       on.contextmenu.prevent={}
       on.pointercancel={@input.release(:pointer(event.id))}
     ></canvas>
-    if @has_gpu == true {
+    if @gpu_state is :ready {
       <div class="overlay">
         <Captions counts={@readout.counts} dusk={@readout.dusk}/>
         <div class="below-captions">
@@ -200,13 +199,13 @@ view Page() {
           <LatestReport notes={@readout.field_notes}/>
           <div class="toolbar-room">
             <Toolbar
-              has_binoculars={@choices.has_binoculars}
-              is_slow={@choices.is_slow}
-              can_hurry={@can_hurry}
+              has_binoculars={@has_binoculars}
+              is_slow={@is_slow}
+              can_skip={@schedule.can_skip(@readout.is_before_sunset)}
               shows_notes={@shows_notes}
-              bird_count={@choices.bird_count}
+              bird_count={@schedule.bird_count}
               on.use={use_tool(value)}
-              on.choose={choose_size(value)}
+              on.choose={use_size(value)}
             />
           </div>
           if @shows_notes { <FieldNotes notes={@readout.field_notes}/> }
@@ -214,7 +213,7 @@ view Page() {
       </div>
       <tooltips.Tooltips/>
     }
-    if @has_gpu == false {
+    if @gpu_state is :missing {
       <p class="notice" role="alert">"This page needs a browser that has WebGPU."</p>
     }
   </main>

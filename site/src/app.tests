@@ -32,6 +32,5 @@ test "a dusk that's too late opens at night, and one that's too early or no numb
   asked = each("7", "-1", "soon")
   tab = open_marsh("/?birds=1000&dusk={asked}", for_words)
   expect story(tab) == if asked == "7" { night_story } else { opening_story }
-
   expect tab.is_disabled("Skip to sunset") == (asked == "7")
 }

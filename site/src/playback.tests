@@ -1,44 +1,45 @@
 import shading { vec2 }
 import ./camera
+import ./flock { BirdCount }
 import ./test_helpers/windows { phone }
 
-const usual_choices = Choices { bird_count: 1000, is_slow: false }
-
 // Plays frames of a twentieth of a second, while the page's count of flying birds stays the same.
-fn Playback.play(edit self, seconds: Int, edit choices: Choices, flying: Int) {
+fn Playback.play(edit self, seconds: Int, edit schedule: Schedule, flying: Int) {
   var input = Controls()
   for _ in 0..seconds * 20 {
-    _ = @fade(0.05, edit choices, flying)
-    @advance(0.05, choices, edit input, camera.wide_view(1.6))
+    _ = @change_evenings(0.05, edit schedule, flying)
+    @advance(0.05, schedule, false, edit input, camera.wide_view(1.6))
   }
 }
 
 test "the night waits for the last bird, and then another evening begins" {
   set_time_limit(3m)
-  var playback = Playback(World(1000, dusk: 1)), choices = usual_choices
-  playback.play(12, edit choices, flying: 1)
+  var playback = Playback(World(1000, dusk: 1)), schedule = Schedule(1000)
+  playback.play(12, edit schedule, flying: 1)
   expect playback.light == 1.0 and playback.evening.dusk == 1
 
-  playback.play(2, edit choices, flying: 0)
+  playback.play(2, edit schedule, flying: 0)
   expect playback.light == 1.0 and playback.evening.dusk < 0.01
 }
 
 test "the sun is only hurried as far as sunset, and not in the next evening" {
   set_time_limit(3m)
   var playback = Playback(World(1000, dusk: 0.5))
-  var choices = Choices { ..usual_choices, skips_to_sunset: true }
-  playback.play(1, edit choices, flying: 1000)
+  var schedule = Schedule(1000)
+  schedule.skip_to_sunset(true)
+  playback.play(1, edit schedule, flying: 1000)
   expect 0.55 < playback.evening.dusk < 0.56
 
-  choices.ask_for_new_evening()
-  playback.play(2, edit choices, flying: 1000)
+  schedule.ask_for_new_evening()
+  playback.play(2, edit schedule, flying: 1000)
   expect playback.light == 1.0 and playback.evening.dusk < 0.01
 }
 
 test "a skip before the page has found its first GPU hurries the opening evening" {
-  var choices = Choices { ..usual_choices, skips_to_sunset: true }
-  var playback = Playback.on_new_gpu(edit choices, 0.5, false)
-  playback.play(1, edit choices, flying: 1000)
+  var schedule = Schedule(1000)
+  schedule.skip_to_sunset(true)
+  var playback = Playback.on_new_gpu(edit schedule, 0.5)
+  playback.play(1, edit schedule, flying: 1000)
   expect playback.evening.dusk > 0.55
 }
 
@@ -59,46 +60,50 @@ fn Start.playback(self) -> Playback {
   }
 }
 
-type Event = skip | new_evening | choose(is_larger: Bool) | frame | new_gpu
+type Event = skip | new_evening | choose(is_larger: Bool) | frame | lose_gpu
 
 // Which evenings the viewer expects to be hurried.
 data Hopes { is_fading: Bool = false, hurries_this: Bool = false, hurries_next: Bool = false }
 
 // A frame here has a third of a fade in it, and one step of the world, which shows the sun's pace.
-// There are no frames while the GPU is away, so what comes just before `new_gpu` is asked for then.
+// A GPU that's lost stays away until the next `frame`, which only brings it back.
 test "in any order of asking, evenings have the size chosen last, and are hurried just if asked" (
   start: Start,
   events: List<Event>,
 ) {
-  set_time_limit(5m)
-  var playback = start.playback(), choices = usual_choices, input = Controls()
+  set_time_limit(10m)
+  var playback = start.playback(), schedule = Schedule(1000), input = Controls()
   var hopes = Hopes {}, chosen: BirdCount = 1000, in_sky = 1000
-  var is_night = start is :end_of_night
+  var is_night = start is :end_of_night, is_gpu_away = false
   for event in events + List.filled(7, Event.frame) {
     match event {
       :skip => {
-        choices.skips_to_sunset = true
+        schedule.skip_to_sunset(playback.evening.dusk < world.sunset)
         if hopes.is_fading { hopes.hurries_next = true } else { hopes.hurries_this = true }
       }
       :new_evening => {
-        choices.ask_for_new_evening()
+        schedule.ask_for_new_evening()
         hopes = Hopes { is_fading: true }
       }
       :choose(is_larger) => {
         size: BirdCount = if is_larger { 1100 } else { 1000 }
-        choices.choose_size(size)
+        expect schedule.choose_size(size) == (size != chosen)
         if size != chosen { hopes = Hopes { is_fading: true } }
         chosen = size
       }
-      :new_gpu => {
-        playback = Playback.on_new_gpu(edit choices, 0.25, true)
+      :lose_gpu => {
+        schedule.lose_gpu()
+        is_gpu_away = true
+      }
+      :frame if is_gpu_away => {
+        playback = Playback.on_new_gpu(edit schedule, 0.25)
         expect playback.evening.dusk == if hopes.is_fading { 0 } else { 0.25 }
         (hopes, in_sky) = (Hopes { hurries_this: hopes.hurries_next }, chosen)
-        is_night = false
+        (is_night, is_gpu_away) = (false, false)
       }
       :frame => {
         light = playback.light
-        has_begun = playback.fade(0.3, edit choices, 0)
+        has_begun = playback.change_evenings(0.3, edit schedule, 0)
         expect has_begun == (playback.light == 0.0)
         if playback.light < light {
           expect hopes.is_fading or is_night  // Only the end of a night fades unasked.
@@ -110,7 +115,7 @@ test "in any order of asking, evenings have the size chosen last, and are hurrie
         expect playback.evening.starlings.birds.size == in_sky
 
         dusk = playback.evening.dusk
-        playback.advance(step_seconds, choices, edit input, camera.wide_view(1.6))
+        playback.advance(step_seconds, schedule, false, edit input, camera.wide_view(1.6))
         expect (playback.evening.dusk - dusk > 0.002) == (hopes.hurries_this and dusk < 0.55)
       }
     }
@@ -120,7 +125,9 @@ test "in any order of asking, evenings have the size chosen last, and are hurrie
 }
 
 fn Playback.fly(edit self, steps: Int, edit input: Controls, view: Camera2d) {
-  for _ in 0..steps { @advance(step_seconds, usual_choices, edit input, view) }
+  for _ in 0..steps {
+    @advance(step_seconds, Schedule(1000), false, edit input, view)
+  }
 }
 
 test "in a square window, the left arrow doesn't fly the falcon out of the picture" {

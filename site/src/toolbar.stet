@@ -33,7 +33,7 @@ pub fn size_commands() -> List<shortcuts.Command<FlockSize>> {
 pub view Toolbar(
   has_binoculars: Bool,
   is_slow: Bool,
-  can_hurry: Bool,
+  can_skip: Bool,
   shows_notes: Bool,
   bird_count: BirdCount,
   on.use: Tool,
@@ -47,7 +47,7 @@ pub view Toolbar(
     <ToolButton tool={:slow_motion} aria-pressed={is_slow} on.click={on.use(:slow_motion)}>
       <Icon name={icons.snail}/>
     </ToolButton>
-    <ToolButton tool={:sunset} disabled={not can_hurry} on.click={on.use(:sunset)}>
+    <ToolButton tool={:sunset} disabled={not can_skip} on.click={on.use(:sunset)}>
       <Icon name={icons.sunset}/>
     </ToolButton>
     <ToolButton tool={:new_evening} on.click={on.use(:new_evening)}>

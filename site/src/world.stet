@@ -31,7 +31,6 @@ pub type World {
   pub readonly starlings: Flock,
   pub readonly hunter: Falcon = Falcon(vec2(-42, -64)),
   dives: DiveLog,
-  is_hurried: Bool = false,
   seconds_of_night: F64 = 0.0,
 }
 
@@ -63,20 +62,18 @@ pub fn World.next_evening(self, bird_count: BirdCount) -> World {
   World(bird_count, time: if @time < 3000.0 { @time } else { opening_seconds })
 }
 
-pub fn World.set_hurried(edit self, is_hurried: Bool) { @is_hurried = is_hurried }
-
 // An evening isn't over while any bird is still flying.
 pub fn World.is_over(self, flying: Int) -> Bool {
   flying == 0 and @seconds_of_night > night_seconds
 }
 
 // With no `aim`, the falcon hunts by itself.
-pub fn World.step(edit self, aim: Aim?) {
+pub fn World.step(edit self, aim: Aim?, is_hurried: Bool = false) {
   claim @bird_count == old @bird_count
   claim @starlings.accounts_for(old @starlings.birds.size)
   claim if old @has_sound_log() { @has_sound_log() }
 
-  @pass_time(aim is none)
+  @pass_time(is_hurried, aim is none)
   wheel = Wheel { time: F32(@time), dusk: @dusk }
   chosen = aim else falcon.instinct(F32(@time - opening_seconds), @dusk < sunset, wheel.center())
   @hunter.step(if @dusk < 1 { chosen } else { falcon.homeward }, step_seconds)
@@ -93,8 +90,8 @@ pub fn World.step(edit self, aim: Aim?) {
 // The reports that have fallen due since the last call, oldest first.
 pub fn World.take_reports(edit self) -> List<Pending> { @dives.take_pending() }
 
-fn World.pass_time(edit self, is_left_alone: Bool) {
-  pace = if @is_hurried and @dusk < sunset {
+fn World.pass_time(edit self, is_hurried: Bool, is_left_alone: Bool) {
+  pace = if is_hurried and @dusk < sunset {
     24.0
   } else if is_left_alone and @dusk > bedtime {
     3.0
