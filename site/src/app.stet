@@ -98,7 +98,9 @@ fn move_on(edit playback: Playback, seconds: F64, view: Camera2d) {
 
   playback.advance(seconds, @schedule, @is_slow, edit @input, view)
   for pending in playback.take_reports() { read_report(pending, playback.evening.bird_count) }
-  @readout.follow_sun(playback.evening.dusk)
+
+  // Any edit of the readout draws the page's words again, so this one is made only once.
+  if @readout.is_before_sunset and playback.evening.dusk >= world.sunset { @readout.show_sunset() }
 }
 
 // How much of the picture's height the captions take, which depends on how their words wrap.

@@ -29,7 +29,7 @@ pub fn Readout.begin_evening(edit self, bird_count: BirdCount, dusk: F32) {
   self = Readout { ..Readout(bird_count, dusk), field_notes: @field_notes }
 }
 
-pub fn Readout.follow_sun(edit self, dusk: F32) { @is_before_sunset = dusk < sunset }
+pub fn Readout.show_sunset(edit self) { @is_before_sunset = false }
 
 pub fn Readout.show_counts(edit self, counts: Census, dusk: F32, bird_count: BirdCount) {
   proved require counts.flying + counts.roosting == bird_count

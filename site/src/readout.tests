@@ -16,6 +16,6 @@ test "a new evening starts as the first one does, but for the visit's best" {
 
 test "sunset is known at once, while the dusk that goes with the counts waits for them" {
   var readout = Readout(1000, 0.5)
-  readout.follow_sun(0.55)
+  readout.show_sunset()
   expect not readout.is_before_sunset and readout.dusk == 0.5
 }
