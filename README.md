@@ -1,76 +1,155 @@
 # Starlings Before the Roost
 
-A hundred thousand starlings wheel over a reed bed at sunset, each watching its seven nearest
-neighbors. You are the falcon. Birds that see you dive roll sideways and show more wing, their
-neighbors copy them, and dark ripples run through the cloud ahead of you. They roll only at a falcon
-that's diving. One that's cruising just makes them swerve, or leave their reeds.
+This is a web page on which you play a falcon. A hundred thousand starlings wheel over a reed bed at
+sunset, each watching its seven nearest neighbors. Birds that see you dive roll sideways and show more
+wing, their neighbors copy them, and dark ripples run through the cloud ahead of you. The aim is to warn
+as many birds as you can without their seeing you.
 
-As the birds tire, the boldest dip toward the reeds and think again. After a minute and a half or so
-some go through with it, and the rest pour after them in a funnel. You can break up the funnel, or
-skim the reeds to put up the birds that have settled, until it's too dark to hunt. Then another
-evening begins.
+## Running it
 
-A window of any shape shows every place where a bird can roost, and at least 95% of the flock while
-the falcon is left alone. The reeds that run on past its edges are only scenery. In a window that's
-at least 320 wide and half again as tall, the toolbar lies below the roost, on nearer reeds, and the
-close-up lies above it. Where the close-up is in the corner beside the toolbar, the buttons drop their
-icons, or else their words, to keep clear of it, but never both.
-The close-up moves down or shrinks to keep clear of the title, the line under
-it and the counts.
+You need Stet, node 22.15 or later, and a browser that has WebGPU. Run this in the project's folder, and
+it serves the page until you stop it:
 
-    stet run    # serves it at http://127.0.0.1:8080, for a browser that has WebGPU
+    stet run
+
+1. Open <http://127.0.0.1:8080/?birds=2000>, which asks for a small flock.
+2. Point at the flock, and the falcon flies toward it.
+3. Press for half a second to dive, and let go.
+4. Within three seconds a report appears beside the counts. It's headed "Dive 1 yours", or has a later
+   number if the falcon has already dived by itself.
+
+This command makes such a dive in a test's tab, which needs Chromium:
+
+    stet eval site/src/app.stet --for 2m <<'END'
+    tab = open_marsh("/?birds=2000", for_words); dive_into_flock(tab); wait(3s); announced(tab)
+    END
+
+It prints the report. Here 340 birds saw the falcon, and all the others learned of it from a neighbor.
+Another GPU's figures may differ a little.
+
+    "Your dive 1: Saw it 340, Warned 1,660, Unmoved 0, Longest chain 51, Put up 0. Best yet."
+
+## What is proved
+
+These rules are proved for any flock that the page can start. The proofs are about the program's records,
+such as who rolled when and who sits where, and they trust the browser and its GPU to run the code as
+written.
+
+1. **Rolls.** A bird begins a roll only while it's flying, and only if it sees the falcon or a neighbor
+   that it watches began a harder roll one instant earlier. An instant is the time that a bird takes to
+   react. A rested bird that's flying and sees the falcon does roll, and no rested bird ignores a warning
+   that it's handed, if that's strong enough to pass on. (flock.stet, alarm.stet)
+2. **Counts.** Flying and roosting birds always total the number that their evening started with, and so
+   do the page's two counts of them. Each that's read from the GPU is right for the moment when it was
+   taken. (roost.stet to readout.stet)
+3. **Reeds.** The bed has places for a full flock. No reed holds more birds than its 16 places, and no two
+   birds share a place. No bird is put where it didn't ask to be, or pushed off a place that it asks to
+   keep. (flock.stet, roost.stet)
+4. **Reports.** In every report that reaches the page, Saw it, Warned and Unmoved total the starting
+   number, no bird is in two of them, and a dive that nobody saw warns nobody. A copied roll is traced to
+   the same moment as the roll that it copies, when a bird first saw the falcon. A dive counts a roll just
+   if that moment lies between its recorded start and end, even if a later dive has begun. (alarm.stet to
+   readout.stet)
+5. **Field notes.** They hold the latest twenty reports, unchanged and newest first, and count them all.
+   Starting them afresh keeps only the visit's bests. (notes.stet)
+6. **Bests.** A dive becomes a best just when it's yours, warned at least one bird, and warned more than
+   the best so far, so the earlier wins a tie. Each size of flock has its own best for the visit, which
+   only a better dive at that size can replace. A report is marked "Best yet" just when it sets that best.
+   (notes.stet)
+7. **New evenings.** Every evening begins with the size that you chose last. Choosing another size starts
+   the fade to a new one, and choosing the same size changes nothing. That fade, and the one at the end of
+   a night, drop any skip to sunset that came before them. (schedule.stet, playback.stet)
+8. **A lost GPU.** The evening on a new GPU leaves no fade to bring on a second. If the old one was fading
+   out, or you asked for another meanwhile, the new one has the sun up and keeps any skip that you asked
+   for it. After any other loss it begins at the opening dusk, with no skip. (schedule.stet, playback.stet)
+
+That a report is of a flock of the right size is checked on every call, before it's compared with a best.
+So are some indexes, sums and `require` lines, which `stet check -v` lists. It isn't proved that the page
+never panics.
+
+## What is only tested
+
+Every other rule in this file is only tested. So are these, which the proofs stop short of:
+
+- **The page's part.** The picture and the words show what the records say. Counts, reports and new
+  evenings do come, even after a real crash of the GPU. The page tells the proved code of your choices, of
+  a lost GPU and of the address's `dusk`. It starts the notes afresh with each evening, and keeps the bests.
+- **Where a bird is, and how it feels,** since a proof can't follow a GPU's floating-point sums. A flying
+  bird watches the seven nearest that are flying, and nobody watches a sitting bird. Only a dive that's
+  close by is seen. A flock starts calm, a warning outruns the falcon, and a roll tires a bird and makes
+  it wary. Each step of a hunt is compared with a plain model, in which a bird is handed every warning.
+- **Landing.** Tired birds follow sooner than they lead. The tests check which place a bird asks for, and
+  that a free place goes to one of those that ask. A bird sits just when it has a place, and comes to rest
+  on that very spot. Every bird finds one, which is tried in a whole evening with 1,500, and with all
+  100,000 in a landing that leaves out neighbors and warnings to save time.
+- **The rest of the counts.** They're right before an evening's first is taken, and none from an earlier
+  evening shows. The count of birds in a roll is right.
+- **The rest of a report.** A dive's recorded start and end are the real ones, and it's followed until its
+  last warning has died, so Saw it and Warned miss no bird. Random runs of dives, and two hunts of a real
+  flock, are compared with a plain model for that, and for the other figures, the dives' numbers, whose
+  they are and their order. Keeping these records changes nothing that the flock or the falcon does.
+- **Skips.** A skip hurries the sun, and nothing else does. Any order of skips, new evenings, choices of
+  size, fades and losses of the GPU is compared with a plain model.
+- **The layout.** It's checked in windows of many shapes, with and without a touch screen. Only the
+  buttons, the counts and open notes are also checked with text of 12 to 24 pixels. The cloud is followed
+  through a whole evening with 1,500 birds, and all along its route with 1,000.
+
+## The page's rules
 
 | To | Use |
 |-|-|
-| Fly anywhere in the picture | The pointer or the arrow keys. Left alone, the falcon hunts by itself until sunset |
+| Fly anywhere in the picture | The pointer or the arrow keys |
 | Dive | A press, or Space unless you've tabbed to a button. Hold it to keep diving |
 | Show or hide a close-up of one starling and its seven | Binoculars, or B |
-| Watch a warning spread | Slow motion, or S |
+| Watch a warning spread | Slow motion, or S. The page starts slow if the device asks for reduced motion |
 | Go straight to the landing | Skip to sunset, or T |
 | Start again | New evening, or N |
 | Open or close the evening's reports | Field notes, or F. Escape closes them too |
 | Have 2,000, 10,000, 30,000 or 100,000 birds | Flock size, or the keys 1 to 4 |
 
-Skip to sunset hurries one evening. While an evening is fading out, at your asking or at the end of
-the night, it hurries the one that follows. At any other time after sunset it does nothing. New evening
+An address can ask for any number of birds, as in `/?birds=20000`, in plain digits, and gets the nearest
+size from 1,000 to 100,000. `/?dusk=0.6` sets the opening dusk, which runs from 0 with the sun up to 1 at
+nightfall.
+
+### An evening
+
+Birds roll only at a falcon that's diving. One that's cruising just makes them swerve, or leave their
+reeds. Left alone, the falcon hunts by itself until sunset. You can't fly it out of the picture for as
+long as three seconds, and it never catches anything.
+
+As the birds tire, the boldest dip toward the reeds and think again. After a minute and a half or so some
+go through with it, and the rest pour after them in a funnel. You can break up the funnel, or skim the
+reeds to put up the birds that have settled, until it's too dark to hunt. Another evening then begins by
+itself, but not until the last bird is down.
+
+Skip to sunset hurries one evening. While an evening is fading out, at your asking or at the end of the
+night, it hurries the one that follows. At any other time after sunset it does nothing. New evening
 cancels any skip that came before it.
 
-An address can ask for any number of birds, as in `/?birds=20000`, in plain digits, and gets the nearest
-size from 1,000 to 100,000. `/?dusk=0.6` opens later in the evening, on a scale from 0 to 1. If the device
-asks for reduced motion, the page starts slow.
+If the browser takes its GPU away, exactly one evening begins on its return, as rule 8 says, and the
+counts follow that evening. While a lost GPU is away, Skip to sunset counts only for a new evening that's
+on its way. Before the page's first GPU, it hurries the opening evening.
 
-If the browser takes its GPU away, exactly one evening begins on its return, and the counts follow that
-evening. If an evening was fading out, or you ask for a new one while the GPU is away, it's that new one.
-It has the sun up, the size that you chose last, and any skip that you asked for it. Otherwise it begins
-at the address's `dusk`, at its usual pace. While a lost GPU is away, Skip to sunset counts only for a new
-evening that's on its way. Before the page's first GPU, it hurries the opening evening.
-
-## The size of the flock
+### The size of the flock
 
 Flock size opens a list of the four sizes, and marks the one that's chosen. At first that's the size that
-the page opened with, so none may be marked. Choosing closes the list, and so does Escape. Nothing that
-you do in the list starts a dive, not even a double click. The keys 1 to 4 work whether or not it's open.
-While it's open the other keys are the list's, and a press outside it only closes it. Escape closes Field
-notes as well.
+the page opened with, so none may be marked. Choosing any size closes the list. So does Escape, which
+closes Field notes along with it. Nothing that you do in the list starts a dive, not even a double click.
+The keys 1 to 4 work whether or not it's open. While it's open the other keys are the list's, and a press
+outside it only closes it.
 
-Choosing another size brings on a new evening, just as New evening does. Choosing the marked one only
-closes the list. Every evening begins with the size that you chose last, whatever begins it. The address
-has your choice at once, as `birds=2000`. The rest of it stays as it was, and Back gains no step.
+The address has your choice at once, as `birds=2000`. The rest of it stays as it was, and Back gains no
+step.
 
-## Dives and field notes
+### Dives and field notes
 
-The aim is to warn as many birds as you can without their seeing you, and the page says so until you
-have a best for the size of the flock in the sky.
+A dive lasts from when the falcon starts diving until it stops, which is 1.2 seconds after you let go. A
+press before then is part of the same dive. Each evening numbers its dives from 1, the falcon's own
+included, and a dive is yours if you pressed at any time during it.
 
-A dive lasts from when the falcon starts diving until it stops, which is 1.2 seconds after you let go.
-A press before then is part of the same dive. Each evening numbers its dives from 1, the falcon's own
-included, and a dive is yours if you pressed at any time during it. A roll at the sight of the falcon
-belongs to the dive under way, and a copy belongs to the same dive as the roll that it copied, even if a
-later one has begun.
-
-Every dive gets a report, once its last warning has had time to fade. That's 1⅓ seconds after its end,
-at normal speed. Reports come in order and never change. The latest stays beside the counts, where it
-doesn't block a press, and a screen reader announces only yours. A bird counts once in a figure.
+Every dive gets a report, once its last warning has had time to fade. That's 1⅓ seconds after its end, at
+normal speed. Reports come in order and never change. The latest stays beside the counts, where it doesn't
+block a press, and a screen reader announces only yours. A bird counts once in a figure.
 
 | Figure | What it counts |
 |-|-|
@@ -80,171 +159,78 @@ doesn't block a press, and a screen reader announces only yours. A bird counts o
 | Longest chain | The most times that one of its rolls was passed on |
 | Put up | Birds that left a reed while it was under way. Each is also among the first three |
 
-Your best is the dive of yours that warned the most birds, and at least one. The earlier wins a tie. A
-report that sets a new best for the visit is marked "Best yet". Each size of flock has its own best for
-the visit, and a dive is compared only with dives at a flock of the same size. The page goes by the flock
-in the sky, which is still the old one while its evening fades out.
+The page shows the aim until you have a best for the size of the flock in the sky. The bests go by that
+flock too, which is still the old one while its evening fades out.
 
-Field notes has the evening's latest twenty reports, newest first, and how many there have been. It also
-has your best of the evening, your best of the visit and the size that it's for, and how many birds have
-seen none of the reported dives. The evening goes on while it's open, and a press on it doesn't dive. In
-a window that's taller than it's wide, the report and the notes stay above the roost.
+Besides their reports, the field notes show your best of the evening, your best of the visit and the size
+that it's for, and how many birds have seen none of the reported dives. The evening goes on while they're
+open, and a press on them doesn't dive.
 
-In any window of at least 320 by 260, the notes show whole, or are at least 80 pixels tall and scroll.
-Where there's no room for everything, the invitation and then the latest report give way until the notes
-close, and your reports are still announced. With larger text than usual, the title and the line under it
-give way too in a very small window, and the invitation is left out where it could cover the counts.
+When an evening begins, for whatever reason, the report goes and the notes start afresh. Any dive that
+hasn't been reported is dropped, even if its report is on its way from the GPU. The visit's bests last
+until the page is reloaded.
 
-When an evening begins, for whatever reason, the report goes, the notes start afresh, and any dive that
-hasn't been reported is dropped. Only each size's best of the visit is kept, until the page is
-reloaded.
+### Where things lie
+
+- A window of any shape shows every place where a bird can roost, and at least 95% of the flock while the
+  falcon is left alone. The reeds that run on past its edges are only scenery.
+- In a window that's taller than it's wide, the report and the notes stay above the roost. In one that's
+  at least 320 wide and half again as tall, so does the close-up, and the toolbar lies below the roost, on
+  nearer reeds.
+- Where the close-up is in the corner beside the toolbar, the buttons drop their icons, or else their
+  words, to keep clear of it, but never both.
+- The close-up moves down or shrinks to keep clear of the title, the line under it and the counts.
+- In any window of at least 320 by 260, the notes show whole, or are at least 80 pixels tall and scroll.
+  Where there's no room for everything, the invitation and then the latest report give way until the
+  notes close, and your reports are still announced.
+- With larger text in a very small window, the title and its line give way to open notes. With larger
+  text, the invitation is also left out wherever it could cover the counts.
 
 ## Limits
 
-- A press while the GPU is away may dive in the evening that follows.
-- A second tap is part of a double tap on a size only within half a second and 20 pixels.
-- With larger text than usual, the toolbar may not fit a narrow window.
 - In a window under about 410 wide, the toolbar can overlap a close-up that's in the corner.
 - With the notes closed, the report can run under the invitation or the toolbar in a very small window,
   such as 320 by 260, or with larger text.
+- With larger text than usual, the toolbar may not fit a narrow window.
 - The close-up may hide the falcon.
+- A press while the GPU is away may dive in the evening that follows.
+- A second tap is part of a double tap on a size only within half a second and 20 pixels.
 - Back, over a fragment typed by hand, may leave an older size in the address.
-
-## The rules
-
-The rules in bold are proved, for any flock that the page can start. The proofs trust the browser and
-its GPU to run the code as written, and they all have these limits:
-
-- They're about the program's records, such as who rolled when and who sits where. It's only tested
-  that the picture and the words on the page show what those records say.
-- Anything that depends on where a bird is, or on how it feels, is only tested, since a proof can't
-  follow a GPU's floating-point sums.
-- They say that a count, a report or a new evening is right when it comes. That it does come is only
-  tested, which includes crashing the GPU of a browser that's running in real time.
-
-**A bird begins a roll only while it's flying, and only if it sees the falcon or a neighbor that it
-watches began a harder roll one instant earlier. A rested bird that's flying and sees the falcon does
-roll.** An instant is the time that a bird takes to react. These are claims of `Flock.step`, in
-[flock.stet](site/src/flock.stet).
-
-- [alarm.stet](site/src/alarm.stet) also proves, of each instant, that a rested bird never ignores a
-  warning that's strong enough to pass on. That the flock hands it every warning is only tested.
-- Who is watched, and who sees the falcon, are only tested. A flying bird watches the seven nearest
-  that are flying, nobody watches a sitting bird, and only a dive that's close by is seen.
-  [flock.tests](site/src/flock.tests) checks each step of a hunt against a plain model.
-- It's only tested that a flock starts calm, that a warning outruns the falcon, and that a roll tires a
-  bird and makes it wary.
-
-**Flying and roosting birds always total the number that their evening started with, and so do the page's
-two counts of them. Each count that's read from the GPU is right for the moment when it was taken.** The
-proof runs from [roost.stet](site/src/roost.stet) to `show_counts` in [readout.stet](site/src/readout.stet).
-
-- It's only tested that the counts are right before an evening's first one is taken, and that none from
-  an earlier evening shows. The count of birds in a roll is only tested too.
-
-**When one evening fades into the next, the new one has the size that you chose. Choosing another size
-starts that fade and cancels Skip to sunset, and choosing the same one changes nothing.** These
-are in [playback.stet](site/src/playback.stet).
-
-- It's only tested that the list and the keys make that choice, and that the address follows it. So are
-  the list's mark, its keys and focus, and that it starts no dive.
-
-**The evening on a new GPU has the size that you chose, and leaves no fade to bring on a second. If one was
-fading out, it has the sun up and keeps your skip. After any other loss it begins at the opening dusk, and
-any skip is dropped. The fade at the end of a night also drops any skip that came before it.** These are
-in playback.stet too.
-
-- It's only tested that the page begins that evening when the GPU returns, tells it of the loss and gives
-  it the address's `dusk`. So is that a skip hurries the sun, that nothing else does, and that New evening
-  cancels one.
-
-**No reed holds more birds than its 16 places, and no two birds share a place. No bird is put where it
-didn't ask to be, or pushed off a place that it asks to keep.** These are in
-[roost.stet](site/src/roost.stet).
-
-- It's only tested that a bird sits just when it has a place, and comes to rest on that very spot.
-- What a bird asks for is only tested, and so is that a free place goes to one of those that ask.
-
-**The bed has places for a full flock.** This is a claim of the type `Flock`.
-
-- That every bird finds one is only tested: in a whole evening with 1,500 birds, and with all 100,000
-  in a landing that leaves out neighbors and warnings to save time.
-- It's only tested that tired birds follow sooner than they lead, and that a new evening doesn't
-  begin by itself until the last bird is down.
-
-**In every report that reaches the page, Saw it, Warned and Unmoved total the starting number, and a dive
-that nobody saw warns nobody. No bird is in two of those figures.** The proof runs from
-[alarm.stet](site/src/alarm.stet) to `show_report` in readout.stet.
-
-**A copied roll is traced to the same moment as the roll that it copies, when a bird first saw the
-falcon. A dive counts a roll just if that moment lies between the dive's recorded start and end.** These
-are in alarm.stet and [dive.stet](site/src/dive.stet).
-
-- It's only tested that the recorded start and end are the real ones, and that a dive is followed at
-  every step until its last warning has died. So Saw it and Warned are proved to add up with Unmoved,
-  but it's only tested that they miss no bird.
-- The dives' numbers, whose they are, their order and timing, Longest chain, Put up, and the birds that
-  have seen no dive are only tested. Random runs of dives, and two hunts of a real flock, are compared
-  with a plain model in which each roll carries its dive's number.
-- A test checks that keeping these records changes nothing that the flock or the falcon does.
-- It's only tested that a new evening, or a new GPU, drops the dives that have no report yet, and any
-  report that's on its way from the GPU just then.
-
-**Field notes holds the latest twenty reports, unchanged and newest first, and counts them all. Starting
-it afresh keeps only the visit's bests.**
-
-**A dive becomes a best just when it's yours and warned more birds than the best so far. Each size of
-flock has its own best for the visit, which only a better dive at that size can replace. A report is
-marked "Best yet" just when it sets that best.** These are in [notes.stet](site/src/notes.stet).
-
-- That a report is of a flock of the right size is checked on every call, before it's compared.
-- It's only tested that the page starts the notes afresh with each evening, and never throws them away
-  with their bests. So is what it announces, and no real screen reader has been tried.
-
-What's in the picture is only tested, and so is the layout.
-
-- Every roosting place is checked in windows of many shapes. In tall ones it's also checked against the
-  close-up and the toolbar, with and without a touch screen, at the browser's usual size of text. So are
-  the report and the field notes. The open list is checked on two phones, and the toolbar against the
-  close-up in windows from 480 to 1,400 wide.
-- That each button shows an icon or words, and that the counts and open notes can be read, is checked in
-  hundreds of windows, with text of 12 to 24 pixels. The close-up's place is checked against the captions
-  in sixty windows, and its pixels on four small phones. Only one set of fonts has been tried.
-- The cloud is checked through a whole evening with 1,500 birds, and all along its route with 1,000.
-- Any order of skips, new evenings, choices of size, fades and losses of the GPU is compared with a plain
-  model of the rule.
-
-In windows of many shapes, tests check that the falcon comes to the pointer, and that the viewer can't
-fly it out of the picture for as long as three seconds. Tests also check that the page draws the sky,
-reeds, flock, ripples, falcon, funnel, roost, mist and close-up. Some indexes, sums and `require`
-lines are checked at run time, and `stet check -v` lists them. It isn't proved that the page never
-panics.
-
-It has only been run on a software GPU, so its frame rate on a real one hasn't been measured.
+- The page has only been run on a software GPU, so its frame rate on a real one hasn't been measured. No
+  real screen reader has been tried, and only one set of fonts.
 
 ## The code
 
-It's all in site/src. Start with world.stet and flock.stet for what moves, and picture.stet for what's
-drawn. The world takes 30 steps a second, and a full flock has nine instants of warning in each.
+It's in site/src. The world takes 30 steps a second, and a full flock has nine instants of warning in each.
 
-Warnings pass only between a bird and its seven, which also steer it and draw it down to land. The
-cloud's large shapes also owe a lot to three things that all birds share: a looping route with gusts
-(wheeling.stet), a sense of how thick the flock is (crowding.stet), and the funnel's path
-(landing.stet). The falcon never catches anything, since no bird may be lost.
+| For | Start with |
+|-|-|
+| The page, its input and its frames | app.stet, and readout.stet for what it shows of an evening |
+| What moves | world.stet and flock.stet |
+| Skips and new evenings | schedule.stet, which playback.stet carries out |
+| Reports | dive.stet, dive_log.stet and reports.stet |
+| What's drawn | picture.stet |
+| The layout | site/style.css, which first names the kinds of window, with Tailwind's `@custom-variant` |
+| Tests of the page | app.tests and page_tests, with what they share in test_helpers |
 
-The scripts in test/ need Python and Chromium. They do what a test's tab can't, which is to run in real
-time, crash the GPU and change the size of text. To run one alone, `stet build` and then give it the site,
-as in `SITE=site/tmp/site test/layout.py`.
+Warnings pass only between a bird and its seven, which also steer it and draw it down to land. The cloud's
+large shapes also owe a lot to three things that all birds share: a looping route with gusts
+(wheeling.stet), a sense of how thick the flock is (crowding.stet), and the funnel's path (landing.stet).
 
-A roll doesn't carry its dive's number. A warning loses one of its strength with each copy, and each
-copy takes an instant, so a roll's age and strength say when its warning set out. dive.stet goes by
-that, dive_log.stet follows the dives that are open, and reports.stet shows the results.
+A roll doesn't carry its dive's number. A warning loses one of its strength with each copy, and each copy
+takes an instant, so a roll's age and strength say when its warning set out.
 
 The page uses Stet's look, icons, tooltips, shortcuts, menu and data table. The flying keys have handlers
 of their own, because a shortcut reports a press and not how long a key is held. The field notes aren't a
 dialog, which would block the sky, or a popover, which would close at a dive. A report isn't a toast,
-since toasts pile up, take presses and are all announced. The router only reads the address, since its
-way of changing one parameter would respell the others and drop the fragment.
+since toasts pile up, take presses and are all announced. The router only reads the address, since its way
+of changing one parameter would respell the others and drop the fragment.
+
+A change has to pass these two commands. The second can take half an hour, since it draws in software.
 
     stet prove --thorough
-    stet test --thorough --scripts    # can take half an hour, since it draws in software
+    stet test --thorough --scripts
+
+The scripts in test/ need Python and Chromium. They do what a test's tab can't, which is to run in real
+time, crash the GPU and change the size of text. To run one alone, `stet build` and then give it the site,
+as in `SITE=site/tmp/site test/layout.py`.
